@@ -1,0 +1,20 @@
+# Notes
+
+## Open questions about the spec
+- **Is the tolerance a percentage or a rate?** Both are accepted, and the unit has to be written. A
+  percentage is of the zone's lowest rate, which is the stricter reading.
+- **May a zone water two plantings?** The spec's rules don't forbid it. The program never mixes
+  plantings by itself, even if that leaves a head unplaced, but the designer may mix them by hand.
+- **Is there one target depth?** There's one for the whole plan, and a planting may have its own.
+- **What counts as a split?** Any head leaving its zone without having been picked, and any part of
+  a zone going to a valve that was free. Moving picked heads to a zone that's in use is just a move.
+- **Should a plan be saved?** The spec doesn't ask for it, so the program uses no files.
+
+## Rules that must always hold
+1. Every head that I entered is in exactly one zone, or is listed as unplaced with a true reason.
+2. No zone draws more than my supply.
+3. A zone's highest and lowest precipitation rates are within my tolerance of each other.
+4. The plan never uses a valve that my controller doesn't have.
+5. No zone is split unless I say yes.
+6. A head that I pinned stays in its zone until I unpin it, pin it elsewhere or remove it.
+7. A zone's run time gives each of its heads the target depth, and is no longer than that takes.
