@@ -1,0 +1,86 @@
+// A plan says where each head is. Only this module can change one, and every change has to keep the
+// claims on Plan, so the code that chooses zones can't break them.
+import ./limits { Amount, Flow, Limits, Rate, is_within }
+
+pub data Head { name: Text, flow: Flow, rate: Rate, planting: Text }
+
+// A zone has the number of its valve.
+pub type Zone = Int where it >= 1
+
+// Each head has one entry, so it can't be in two zones.
+pub data Entry { head: Head, zone: Zone? = none }
+
+// Why a head can't join a zone.
+pub type Misfit = no_such_valve | rate_mismatch | over_supply
+
+// A zone's total flow, in hundredths of a gallon per minute.
+pub spec fn total_flow(entries: [Entry], zone: Int) -> Int {
+  entries.sum(entry => if entry.zone is some(own) and own == zone {
+    entry.head.flow.units
+  } else {
+    0
+  })
+}
+
+pub type Plan { pub readonly limits: Limits, pub readonly entries: List<Entry> }
+  // No zone draws more than the supply.
+  claim every zone: Zone { total_flow(@entries, zone) <= @limits.supply.units }
+
+  // Any two rates in a zone, and so its highest and lowest, are within the tolerance.
+  claim every a in @entries {
+    every b in @entries {
+      if a.zone is not none and a.zone == b.zone {
+        is_within(@limits.tolerance, a.head.rate, b.head.rate)
+      }
+    }
+  }
+
+  // Every zone is on one of the controller's valves.
+  claim every entry in @entries {
+    if entry.zone is some(zone) { zone <= @limits.valves }
+  }
+
+pub fn Plan.new(limits: Limits) -> Plan {
+  claim result.limits == limits and result.entries.is_empty()
+
+  Plan { limits, entries: [] }
+}
+
+// Adds a head, which has no zone until it's placed.
+pub fn Plan.add(edit self, head: Head) {
+  claim @limits == old @limits and @entries == old @entries + [Entry { head }]
+
+  @entries.push(Entry { head })
+}
+
+pub fn Plan.flow(self, zone: Zone) -> Amount {
+  claim result.units == total_flow(@entries, zone)
+
+  Amount.units(@entries.sum(entry => if entry.zone == zone { entry.head.flow.units } else { 0 }))
+}
+
+pub fn Plan.matches_rate(self, zone: Zone, rate: Rate) -> Bool {
+  @entries.all(entry => entry.zone != zone or @limits.tolerance.allows(entry.head.rate, rate))
+}
+
+// Returns what keeps one more head out of a zone, or none if it fits.
+pub fn Plan.misfit(self, head: Head, zone: Zone) -> Misfit? {
+  if zone > @limits.valves { return :no_such_valve }
+  if not @matches_rate(zone, head.rate) { return :rate_mismatch }
+  if head.flow > @limits.supply - @flow(zone) { return :over_supply }
+  none
+}
+
+// Puts a head that has no zone into this one, or returns why it doesn't fit.
+pub fn Plan.put(edit self, index: Size, zone: Zone) -> Misfit? {
+  require index < @entries.size and @entries[index].zone is none
+  claim result == (old self).misfit((old @entries)[index].head, zone)
+  claim @limits == old @limits and @entries.size == old @entries.size
+  claim every i, was in old @entries {
+    @entries[i] == if i == index and result is none { Entry { ..was, zone } } else { was }
+  }
+
+  if @misfit(@entries[index].head, zone) is some(misfit) { return misfit }
+  @entries[index].zone = zone
+  none
+}
