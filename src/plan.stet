@@ -53,6 +53,58 @@ pub fn Plan.add(edit self, head: Head) {
   @entries.push(Entry { head })
 }
 
+// Returns the zones that have a head, in order.
+pub fn Plan.zones(self) -> List<Zone> {
+  claim every zone: Zone { result.has(zone) == @is_in_use(zone) }
+  claim result.size <= @limits.valves
+
+  var zones = Set<Zone>()
+  for at, entry in @entries {
+    invariant every zone in zones {
+      any i in 0..at { @entries[i].zone == zone }
+    }
+
+    invariant every i in 0..at {
+      if @entries[i].zone is some(zone) { zones.has(zone) }
+    }
+
+    if entry.zone is some(zone) { zones.add(zone) }
+  }
+
+  proof pigeonhole_in_range(zones.keys(), zone => zone - 1, 0, @limits.valves)
+  zones.keys().sorted()
+}
+
+pub fn Plan.is_in_use(self, zone: Zone) -> Bool { @entries.any(entry => entry.zone == zone) }
+
+pub fn Plan.waters(self, zone: Zone, planting: Str) -> Bool {
+  @entries.any(entry => entry.zone == zone and entry.head.planting == planting)
+}
+
+// Returns the lowest valve that has no heads.
+pub fn Plan.free_valve(self) -> Zone? {
+  claim if result is some(zone) { zone <= @limits.valves and not @is_in_use(zone) }
+  claim if result is none {
+    every zone: Zone { zone > @limits.valves or @is_in_use(zone) }
+  }
+
+  for below in 0..@limits.valves {
+    if not @is_in_use(below + 1) { return below + 1 }
+  }
+
+  none
+}
+
+// Returns the indexes of the entries that pass a test.
+pub fn Plan.indexes_where(self, is_wanted: fn(Entry) -> Bool) -> List<Size> {
+  var indexes = List<Size>()
+  for index, entry in @entries {
+    if is_wanted(entry) { indexes.push(index) }
+  }
+
+  indexes
+}
+
 pub fn Plan.flow(self, zone: Zone) -> Amount {
   claim result.units == total_flow(@entries, zone)
 

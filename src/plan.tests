@@ -26,3 +26,10 @@ test "the largest flows and rates don't overflow" {
   plan = plan_of(limits, [(head("a", most, most), 1)])
   expect plan.misfit(head("b", most, most), 1) == :over_supply
 }
+
+test "zones are listed once each and in order, and a gap is a free valve" {
+  plan =
+    plan_of(small, [(head("a", 1), 3), (head("b", 1), 1), (head("c", 1), 3), (head("d", 1), 0)])
+  expect plan.zones() == [1, 3]
+  expect plan.free_valve() == 2
+}
