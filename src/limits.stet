@@ -40,6 +40,13 @@ pub fn Tolerance.allows(self, a: Rate, b: Rate) -> Bool {
   }
 }
 
+pub fn Tolerance.describe(self) -> Text {
+  match self {
+    :percent(percent) => "{percent.text().without_trailing_zeros()}%"
+    :inches_per_hour(spread) => "{spread} in/h"
+  }
+}
+
 test "a percentage is of the lower rate, and the limit itself is allowed" {
   tolerance = Tolerance.percent(10)
   expect tolerance.allows(1.00, 1.10) and tolerance.allows(1.10, 1.00)

@@ -1,0 +1,39 @@
+// How long each zone has to run.
+import ./limits { Positive }
+import ./plan { Head, Plan, Zone }
+
+pub type Depth = Positive  // inches
+
+// The target depths. A planting without one of its own gets the standard one.
+pub data Depths { standard: Depth = 0.50, by_planting: Map<Text, Depth> = Map() }
+
+pub fn Depths.of(self, planting: Str) -> Depth { @by_planting.get(planting) else @standard }
+
+spec fn gets_enough(head: Head, depths: Depths, minutes: Int) -> Bool {
+  head.rate.units * minutes >= depths.of(head.planting).units * 60
+}
+
+fn minutes_for(head: Head, depths: Depths) -> i128 {
+  claim gets_enough(head, depths, result) and not gets_enough(head, depths, result - 1)
+
+  rate = i128(head.rate.units)
+  (i128(depths.of(head.planting).units) * 60 + rate - 1) / rate
+}
+
+// Returns the fewest whole minutes in which every head of the zone puts down its target depth.
+pub fn run_minutes(plan: Plan, zone: Zone, depths: Depths) -> i128 {
+  claim every entry in plan.entries {
+    if entry.zone == zone { gets_enough(entry.head, depths, result) }
+  }
+
+  claim result == 0 or any entry in plan.entries {
+    entry.zone == zone and not gets_enough(entry.head, depths, result - 1)
+  }
+
+  var minutes: i128 = 0
+  for entry in plan.entries {
+    if entry.zone == zone { minutes = max(minutes, minutes_for(entry.head, depths)) }
+  }
+
+  minutes
+}
