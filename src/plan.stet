@@ -8,7 +8,7 @@ pub data Head { name: Text, flow: Flow, rate: Rate, planting: Text }
 pub type Zone = Int where it >= 1
 
 // Each head has one entry, so it can't be in two zones.
-pub data Entry { head: Head, zone: Zone? = none }
+pub data Entry { head: Head, zone: Zone? = none, is_pinned: Bool = false }
 
 // Why a head can't join a zone.
 pub type Misfit = no_such_valve | rate_mismatch | over_supply
@@ -39,6 +39,23 @@ pub type Plan { pub readonly limits: Limits, pub readonly entries: List<Entry> }
   claim every entry in @entries {
     if entry.zone is some(zone) { zone <= @limits.valves }
   }
+
+  claim every entry in @entries {
+    if entry.is_pinned { entry.zone is not none }
+  }
+
+// Whether no head was lost, added or altered.
+pub spec fn has_same_heads(before: Plan, after: Plan) -> Bool {
+  after.entries.size == before.entries.size
+    and every i, was in before.entries { after.entries[i].head == was.head }
+}
+
+// Whether, besides that, each pinned head is still pinned to the same zone.
+pub spec fn keeps_pins(before: Plan, after: Plan) -> Bool {
+  has_same_heads(before, after) and every i, was in before.entries {
+    if was.is_pinned { after.entries[i] == was }
+  }
+}
 
 pub fn Plan.new(limits: Limits) -> Plan {
   claim result.limits == limits and result.entries.is_empty()
@@ -135,4 +152,25 @@ pub fn Plan.put(edit self, index: Size, zone: Zone) -> Misfit? {
   if @misfit(@entries[index].head, zone) is some(misfit) { return misfit }
   @entries[index].zone = zone
   none
+}
+
+// Takes a head out of its zone.
+pub fn Plan.lift(edit self, index: Size) {
+  require index < @entries.size and not @entries[index].is_pinned
+  claim @limits == old @limits and @entries.size == old @entries.size
+  claim every i, was in old @entries {
+    @entries[i] == if i == index { Entry { head: was.head } } else { was }
+  }
+
+  @entries[index].zone = none
+}
+
+pub fn Plan.set_pinned(edit self, index: Size, is_pinned: Bool) {
+  require index < @entries.size and (@entries[index].zone is not none or not is_pinned)
+  claim @limits == old @limits and @entries.size == old @entries.size
+  claim every i, was in old @entries {
+    @entries[i] == if i == index { Entry { ..was, is_pinned } } else { was }
+  }
+
+  @entries[index].is_pinned = is_pinned
 }

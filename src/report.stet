@@ -1,7 +1,7 @@
 // Words a plan for the designer.
 import ./limits { Limits }
 import ./placing { Reason }
-import ./plan { Head, Plan, Zone }
+import ./plan { Entry, Head, Plan, Zone }
 import ./watering { Depths }
 
 pub fn describe_limits(limits: Limits) -> Text {
@@ -20,6 +20,10 @@ table describe_reason(reason: Reason) -> Str {
   :zones_full    => "no valve is free, and it would take each matching zone over the supply"
 }
 
+fn name_and_pin(entry: Entry) -> Text {
+  if entry.is_pinned { "{entry.head.name} (pinned)" } else { entry.head.name }
+}
+
 fn zone_lines(plan: Plan, zone: Zone, depths: Depths) -> List<Text> {
   entries = plan.entries.filter(entry => entry.zone == zone)
   rates = entries.map(entry => entry.head.rate)
@@ -30,7 +34,7 @@ fn zone_lines(plan: Plan, zone: Zone, depths: Depths) -> List<Text> {
     "Zone {zone}: {plan.flow(zone)} gpm, {low} to {high} in/h, run {minutes} min",
   ]
   for planting, members in entries.group_by(entry => entry.head.planting) {
-    names = members.map(entry => entry.head.name).join(", ")
+    names = members.map(name_and_pin).join(", ")
     lines.push("  {planting} ({depths.of(planting)} in): {names}")
   }
 

@@ -1,7 +1,7 @@
 import ./samples { head, plan_of, small }
 
 test "a plan lists each zone, and then the heads that were left out" {
-  plan = plan_of(Limits { ..small, valves: 2 }, [
+  var plan = plan_of(Limits { ..small, valves: 2 }, [
     (head("a", 4.25, 1.60), 2),
     (head("b", 5.50, 1.50), 2),
     (head("bed", 0.25, 1.55, "roses"), 2),
@@ -11,13 +11,14 @@ test "a plan lists each zone, and then the heads that were left out" {
     (head("odd", 1, 0.90), 0),
     (head("extra", 1, 1.50), 0),
   ])
+  plan.set_pinned(1, true)
 
   expect describe_plan(plan, Depths { by_planting: Map.of_pairs([("roses", 1.00)]) }) == """
     Supply 10.00 gpm, 2 valves, rates within 10%.
     Zone 1: 3.00 gpm, 0.40 to 0.40 in/h, run 75 min
       lawn (0.50 in): rotor
     Zone 2: 10.00 gpm, 1.50 to 1.60 in/h, run 39 min
-      lawn (0.50 in): a, b
+      lawn (0.50 in): a, b (pinned)
       roses (1.00 in): bed
     Couldn't be placed:
       gun (12.00 gpm, 1.00 in/h, lawn): it needs more than the whole supply
