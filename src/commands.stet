@@ -1,0 +1,103 @@
+// Reads the commands that the designer types. Every number's range is checked here.
+import unicode
+import ./limits { Amount, Flow, NonNegative, Positive, Tolerance, ValveCount }
+import ./plan { Head }
+import ./watering { Depth }
+
+// A line that can't be carried out. It has changed nothing.
+pub data Mistake { message: Text }
+
+pub type Command =
+  | set_supply(Flow)
+  | set_valves(ValveCount)
+  | set_tolerance(Tolerance)
+  | set_depth(depth: Depth, planting: Text?)
+  | add_head(Head)
+  | show_plan
+  | help
+  | quit
+
+table Verb  | usage: Str                    | summary: Str {
+  supply    | "supply GPM"                  | "set the flow that the supply gives"
+  valves    | "valves COUNT"                | "set how many valves the controller has"
+  tolerance | "tolerance N% | N in/h"       | "set how far apart a zone's rates may be (10%)"
+  depth     | "depth INCHES [PLANTING]"     | "set the target depth (0.50), or one planting's"
+  head      | "head NAME GPM IN/H PLANTING" | "add a head, as in: head a1 1.85 1.6 lawn"
+  plan      | "plan"                        | "place heads that have no zone, and print the plan"
+  help      | "help"                        | "print this list"
+  quit      | "quit"                        | "stop"
+}
+
+pub fn help() -> Text {
+  unicode.format_table(Verb.all.map(verb => ["{verb.usage}", "{verb.summary}"]), []).trim_end()
+}
+
+fn parse_positive(word: Str, what: Str) -> Positive {
+  if Amount.read(word) is some(amount) and amount > 0 { return amount }
+  fail Mistake { message: "{what} has to be a number above 0 with up to 2 decimals, not {word}" }
+}
+
+fn parse_count(word: Str, what: Str) -> Int {
+  claim if succeeds { result >= 1 }
+
+  if word.to_int() is some(count) and count >= 1 { return count }
+  fail Mistake { message: "{what} has to be a whole number from 1 up, not {word}" }
+}
+
+fn parse_spread(word: Str) -> NonNegative {
+  if Amount.read(word) is some(amount) and amount >= 0 { return amount }
+  fail Mistake { message: "the tolerance has to be 0 or more with up to 2 decimals, not {word}" }
+}
+
+// Returns none if the unit is missing, since 10 in/h taken for 10% would let any rates share a
+// zone.
+fn parse_tolerance(text: Str) -> Tolerance? {
+  if text.strip_suffix("%") is some(number) { return :percent(parse_spread(number.trim())) }
+  number = try text.lower_ascii().strip_suffix("in/h")
+  :inches_per_hour(parse_spread(number.trim()))
+}
+
+// "Back  Lawn" and "back lawn" are the same planting.
+fn parse_planting(words: [Str]) -> Text { unicode.name_key(words.join(" ")) }
+
+// Returns none if the words don't have the form in the verb's usage.
+fn parse_operands(verb: Verb, words: [Str]) -> Command? {
+  match verb {
+    :supply => {
+      [flow] = words else return none
+      :set_supply(parse_positive(flow, "the supply"))
+    }
+    :valves => {
+      [count] = words else return none
+      :set_valves(parse_count(count, "the number of valves"))
+    }
+    :tolerance => :set_tolerance(try parse_tolerance(words.join(" ")))
+    :depth => {
+      depth = parse_positive(try words.first(), "the depth")
+      :set_depth(depth, if words.size > 1 { parse_planting(words[1..]) } else { none })
+    }
+    :head => {
+      [name, flow, rate, _, ..] = words else return none
+      :add_head(Head {
+        name,
+        flow: parse_positive(flow, "the flow"),
+        rate: parse_positive(rate, "the precipitation rate"),
+        planting: parse_planting(words[3..]),
+      })
+    }
+    :plan => if words.is_empty() { :show_plan } else { none }
+    :help => :help
+    :quit => if words.is_empty() { :quit } else { none }
+  }
+}
+
+// Returns none for a blank line or a comment.
+pub fn parse(line: Str) -> Command? {
+  words = unicode.words(line)
+  first = try words.first()
+  if first.starts_with("#") { return none }
+
+  verb = Verb.from_name(first.lower_ascii())
+    else fail Mistake { message: "{first} isn't a command; type help for the list" }
+  parse_operands(verb, words[1..]) else fail Mistake { message: "expected {verb.usage}" }
+}

@@ -1,0 +1,44 @@
+fn message_for(line: Str) -> Text {
+  _ = parse(line) catch mistake { return mistake.message }
+  "accepted"
+}
+
+test "settings" {
+  expect parse("supply 12.5") == :set_supply(12.50)
+  expect parse("  VALVES\t6 ") == :set_valves(6)
+  expect parse("tolerance 7.5%") == :set_tolerance(:percent(7.50))
+  expect parse("tolerance 0 %") == :set_tolerance(:percent(0))
+  expect parse("tolerance 0.2 in/h") == :set_tolerance(:inches_per_hour(0.20))
+  expect parse("depth .75") == :set_depth(0.75, none)
+  expect parse("depth 1 Rose  Bed") == :set_depth(1, "rose bed")
+}
+
+test "a head's planting is the rest of the line" {
+  expect parse("head A1 1.85 1.6 Back Lawn")
+    == :add_head(Head { name: "A1", flow: 1.85, rate: 1.60, planting: "back lawn" })
+}
+
+test "blank lines and comments are skipped" {
+  expect parse(each("", "  ", "# head a 1 1 lawn")) is none
+}
+
+test "a number is never rounded or guessed at" {
+  word = each("0", "-1", "1.005", "1,5", "ten", "99999999999999999999")
+  expect message_for("head a {word} 1 lawn")
+    == "the flow has to be a number above 0 with up to 2 decimals, not {word}"
+  expect message_for("valves {word}")
+    == "the number of valves has to be a whole number from 1 up, not {word}"
+}
+
+test "a line in the wrong form gets its usage" {
+  expect message_for("head a 1 1") == "expected head NAME GPM IN/H PLANTING"
+  expect message_for("tolerance 10") == "expected tolerance N% | N in/h"
+  expect message_for("tolerance -1%")
+    == "the tolerance has to be 0 or more with up to 2 decimals, not -1"
+  expect message_for("supply 1 2") == "expected supply GPM"
+  expect message_for("water") == "water isn't a command; type help for the list"
+}
+
+test "no operands make the parser panic" (verb: Verb, words: List<Text>) {
+  _ = message_for("{verb.name} {words.join(" ")}")
+}
