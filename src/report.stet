@@ -1,7 +1,8 @@
 // Words a plan for the designer.
+import ./changes { Refusal }
 import ./limits { Limits }
 import ./placing { Reason }
-import ./plan { Entry, Head, Plan, Zone }
+import ./plan { Entry, Head, Misfit, Plan, Zone }
 import ./watering { Depths }
 
 pub fn describe_limits(limits: Limits) -> Text {
@@ -57,4 +58,44 @@ pub fn describe_plan(plan: Plan, depths: Depths) -> Text {
   valves = plan.zones().size.with_noun("valve", "valves")
   lines.push("{plan.entries.size - unplaced.size} of {heads} placed, on {valves}.")
   lines.join("\n")
+}
+
+fn describe_zone(zone: Zone?) -> Text {
+  if zone is some(number) { "zone {number}" } else { "no zone" }
+}
+
+// Returns a line for each head that changes zone.
+pub fn describe_moves(before: Plan, after: Plan) -> List<Text> {
+  var lines = List<Text>()
+  for index, was in before.entries {
+    zone = after.entries[index].zone
+    if zone != was.zone {
+      lines.push("{was.head.name}: {describe_zone(was.zone)} -> {describe_zone(zone)}")
+    }
+  }
+
+  lines
+}
+
+pub fn split_question(moves: [Text], zones: [Zone]) -> Text {
+  noun = if zones.size == 1 { "zone" } else { "zones" }
+  "{moves.join("\n")}\nSplit {noun} {zones.map(zone => "{zone}").join(", ")}?"
+}
+
+table describe_misfit(misfit: Misfit) -> Str {
+  :no_such_valve => "would have no valve on the controller"
+  :rate_mismatch => "would have rates too far apart"
+  :over_supply   => "would draw more than the supply"
+}
+
+pub fn describe_refusal(refusal: Refusal) -> Text {
+  match refusal {
+    :is_pinned(name) => "{name} is pinned; unpin it first"
+    :does_not_fit(name, zone, misfit) => "with {name}, zone {zone} {describe_misfit(misfit)}"
+    :pin_would_break(name, zone, misfit) =>
+      "{name} is pinned to zone {zone}, which {describe_misfit(misfit)}"
+    :not_in_zone(name, zone) => "{name} isn't in zone {zone}"
+    :whole_zone(zone) => "a split has to leave a head in zone {zone}"
+    :no_free_valve => "a split needs a free valve, and there's none"
+  }
 }

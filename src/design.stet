@@ -1,0 +1,56 @@
+// Holds the plan in force. No other module can replace it, so each split has to get past `adopt`.
+import unicode
+import ./commands { Mistake }
+import ./dialog { Dialog }
+import ./limits { Limits }
+import ./placing
+import ./plan { Head, Plan, has_same_heads }
+import ./report
+import ./splits { splits_nothing }
+
+pub type Design { pub readonly plan: Plan }
+
+pub fn Design.new() -> Design { Design { plan: Plan(Limits {}) } }
+
+// Returns the index of the head with this name, in any case.
+pub fn Design.find(self, name: Str) -> Size? {
+  key = unicode.name_key(name)
+  @plan.entries.find_where(entry => unicode.name_key(entry.head.name) == key)
+}
+
+pub fn Design.add(edit self, head: Head) {
+  if @find(head.name) is not none {
+    fail Mistake { message: "there's already a head named {head.name}" }
+  }
+
+  @plan.add(head)
+}
+
+pub fn Design.place_all(edit self) {
+  claim placing.only_places(old @plan, @plan)
+
+  placing.place_all(edit @plan)
+}
+
+// Replaces the plan and says which heads moved, unless that splits a zone and the designer says no.
+pub fn Design.adopt(edit self, proposed: Plan, picked: [Size], edit dialog: Dialog) -> Bool {
+  proved require has_same_heads(@plan, proposed)
+  claim @plan == if succeeds and result { proposed } else { old @plan }
+  claim if succeeds and result and not splits_nothing(old @plan, proposed, picked) {
+    Dialog.confirm returned true
+  }
+
+  claim if splits_nothing(old @plan, proposed, picked) { succeeds and result }
+
+  moves = report.describe_moves(@plan, proposed)
+  zones = splits.split_zones(@plan, proposed, picked)
+  if zones.is_empty() {
+    for line in moves { Console.print(line) }
+  } else if not dialog.confirm(report.split_question(moves, zones)) {
+    Console.print("Nothing was changed.")
+    return false
+  }
+
+  @plan = proposed
+  true
+}

@@ -1,0 +1,64 @@
+// Carries out the designer's commands.
+import ./changes
+import ./commands { Command, Mistake }
+import ./design { Design }
+import ./dialog { Dialog }
+import ./limits { Limits }
+import ./report
+import ./watering { Depth, Depths }
+
+pub type Session { design: Design, depths: Depths, pub dialog: Dialog }
+
+pub fn Session.new() -> Session {
+  Session { design: Design.new(), depths: Depths {}, dialog: Dialog.new() }
+}
+
+// Reads a line and does what it says. Returns false when it's time to stop.
+pub fn Session.step(edit self) -> Bool {
+  line = @dialog.read_line() else return false
+  command = commands.parse(line) else return true
+  @run(command) catch changes.Refusal(refusal) {
+    fail Mistake { message: report.describe_refusal(refusal) }
+  }
+
+  command is not :quit
+}
+
+fn Session.run(edit self, command: Command) {
+  limits = @design.plan.limits
+  match command {
+    :set_supply(supply) => @set_limits(Limits { ..limits, supply })
+    :set_valves(valves) => @set_limits(Limits { ..limits, valves })
+    :set_tolerance(tolerance) => @set_limits(Limits { ..limits, tolerance })
+    :set_depth(depth, planting) => @set_depth(depth, planting)
+    :add_head(head) => @design.add(head)
+    :show_plan => @show_plan()
+    :help => Console.print(commands.help())
+    :quit => {}
+  }
+}
+
+fn Session.set_limits(edit self, limits: Limits) {
+  _ = @design.adopt(changes.with_limits(@design.plan, limits), [], edit @dialog)
+}
+
+fn Session.set_depth(edit self, depth: Depth, planting: Text?) {
+  if planting is some(name) { @depths.by_planting[name] = depth } else { @depths.standard = depth }
+}
+
+fn Session.check_limits_are_set(self) {
+  limits = @design.plan.limits
+  if limits.supply == 0 {
+    fail Mistake { message: "set the supply first, as in: supply 12" }
+  }
+
+  if limits.valves == 0 {
+    fail Mistake { message: "set the valves first, as in: valves 6" }
+  }
+}
+
+fn Session.show_plan(edit self) {
+  @check_limits_are_set()
+  @design.place_all()
+  Console.print(report.describe_plan(@design.plan, @depths))
+}
