@@ -18,6 +18,14 @@ test "a head's planting is the rest of the line" {
     == :add_head(Head { name: "A1", flow: 1.85, rate: 1.60, planting: "back lawn" })
 }
 
+test "commands that pick heads" {
+  expect parse("move a to TO 2") == :move(["a", "to"], 2)
+  expect parse("pin a to 1") == :pin(["a"], 1)
+  expect parse("split 3 a b") == :split(["a", "b"], 3)
+  expect message_for("move a 2") == "expected move HEAD... to ZONE"
+  expect message_for("pin a to 0") == "the zone has to be a whole number from 1 up, not 0"
+}
+
 test "blank lines and comments are skipped" {
   expect parse(each("", "  ", "# head a 1 1 lawn")) is none
 }

@@ -26,6 +26,12 @@ pub fn Design.add(edit self, head: Head) {
   @plan.add(head)
 }
 
+pub fn Design.remove(edit self, picked: [Size]) {
+  for index in reverse 0..@plan.entries.size {
+    if picked.has(index) { @plan.remove(index) }
+  }
+}
+
 pub fn Design.place_all(edit self) {
   claim placing.only_places(old @plan, @plan)
 

@@ -59,6 +59,54 @@ test "a lower supply splits a zone only after a yes" with scenarios {
   })
 }
 
+test "a move that fits needs no yes" with scenarios {
+  with_tool(() => {
+    expect after_garden("move A to 2") == CommandResult { stdout: "a: zone 1 -> zone 2\n" }
+  })
+}
+
+test "every way of splitting a zone asks first" with scenarios {
+  (line, moves) = each(
+    ("split 1 b", "b: zone 1 -> zone 3"),
+    ("move b to 3", "b: zone 1 -> zone 3"),
+    ("pin b to 3", "b: zone 1 -> zone 3"),
+    ("tolerance 0.05 in/h", "b: zone 1 -> zone 3"),
+    ("move c to 1", "b: zone 1 -> zone 2\nc: zone 2 -> zone 1"),
+  )
+  with_tool(() => {
+    expect after_garden("{line}\nn\nplan") == CommandResult {
+      stdout: "{moves}\nSplit zone 1? (yes or no)\nNothing was changed.\n{garden_plan}",
+    }
+
+    expect not after_garden("{line}\ny\nplan").stdout.contains("a, b")
+  })
+}
+
+test "a pin holds until it's taken off" with scenarios {
+  with_tool(() => {
+    outcome = after_garden("pin c to 2\nvalves 1\nmove c to 3\nplan\nunpin c\nmove c to 3")
+    expect outcome == CommandResult {
+      exit_code: 1,
+      stdout: garden_plan.replace(": c", ": c (pinned)") + "c: zone 2 -> zone 3\n",
+      stderr: "line 8: c is pinned to zone 2, which would have no valve on the controller\n"
+        + "line 9: c is pinned; unpin it first\n",
+    }
+  })
+}
+
+test "heads are removed together, or not at all" with scenarios {
+  with_tool(() => {
+    expect after_garden("remove a x\nplan") == CommandResult {
+      exit_code: 1,
+      stdout: garden_plan,
+      stderr: "line 7: there's no head named x\n",
+    }
+
+    expect after_garden("remove a c a\nplan").stdout
+      .ends_with(": b\n1 of 1 head placed, on 1 valve.\n")
+  })
+}
+
 test "a bad line is reported by its number, and changes nothing" with scenarios {
   with_tool(() => {
     lines = concat(["head A 1 1 lawn\nhead \u{1b}[2J 1 1 lawn\n", [0xff], "\nplan\r\n"])

@@ -70,6 +70,14 @@ pub fn Plan.add(edit self, head: Head) {
   @entries.push(Entry { head })
 }
 
+pub fn Plan.remove(edit self, index: Size) {
+  require index < @entries.size
+  claim @limits == old @limits
+  claim @entries == (old @entries)[..index] + (old @entries)[index + 1..]
+
+  _ = @entries.remove(index)
+}
+
 // Returns the zones that have a head, in order.
 pub fn Plan.zones(self) -> List<Zone> {
   claim every zone: Zone { result.has(zone) == @is_in_use(zone) }

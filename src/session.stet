@@ -4,6 +4,7 @@ import ./commands { Command, Mistake }
 import ./design { Design }
 import ./dialog { Dialog }
 import ./limits { Limits }
+import ./plan { Zone }
 import ./report
 import ./watering { Depth, Depths }
 
@@ -32,7 +33,12 @@ fn Session.run(edit self, command: Command) {
     :set_tolerance(tolerance) => @set_limits(Limits { ..limits, tolerance })
     :set_depth(depth, planting) => @set_depth(depth, planting)
     :add_head(head) => @design.add(head)
+    :remove(names) => @design.remove(@pick(names))
     :show_plan => @show_plan()
+    :move(names, zone) => @move(names, zone)
+    :pin(names, zone) => @pin(names, zone)
+    :unpin(names) => @unpin(names)
+    :split(names, zone) => @split(names, zone)
     :help => Console.print(commands.help())
     :quit => {}
   }
@@ -61,4 +67,32 @@ fn Session.show_plan(edit self) {
   @check_limits_are_set()
   @design.place_all()
   Console.print(report.describe_plan(@design.plan, @depths))
+}
+
+// Returns the indexes of the named heads.
+fn Session.pick(self, names: [Text]) -> List<Size> {
+  names.map(name => @design.find(name)
+    else fail Mistake { message: "there's no head named {name}" })
+}
+
+fn Session.move(edit self, names: [Text], zone: Zone) {
+  @check_limits_are_set()
+  picked = @pick(names)
+  _ = @design.adopt(changes.move(@design.plan, picked, zone), picked, edit @dialog)
+}
+
+fn Session.pin(edit self, names: [Text], zone: Zone) {
+  @check_limits_are_set()
+  picked = @pick(names)
+  _ = @design.adopt(changes.pin(@design.plan, picked, zone), picked, edit @dialog)
+}
+
+fn Session.unpin(edit self, names: [Text]) {
+  picked = @pick(names)
+  _ = @design.adopt(changes.unpin(@design.plan, picked), picked, edit @dialog)
+}
+
+fn Session.split(edit self, names: [Text], zone: Zone) {
+  picked = @pick(names)
+  _ = @design.adopt(changes.split(@design.plan, picked, zone), picked, edit @dialog)
 }
