@@ -7,6 +7,7 @@ import ./watering { Depth }
 // A line that can't be carried out. It has changed nothing.
 pub data Mistake { message: Text }
 
+// With no names, a command asks the designer to pick heads from a list.
 pub type Command =
   | set_supply(Flow)
   | set_valves(ValveCount)
@@ -28,18 +29,19 @@ table Verb  | usage: Str                    | summary: Str {
   tolerance | "tolerance N% | N in/h"       | "set how far apart a zone's rates may be (10%)"
   depth     | "depth INCHES [PLANTING]"     | "set the target depth (0.50), or one planting's"
   head      | "head NAME GPM IN/H PLANTING" | "add a head, as in: head a1 1.85 1.6 lawn"
-  remove    | "remove HEAD..."              | "remove heads"
+  remove    | "remove [HEAD...]"            | "remove heads"
   plan      | "plan"                        | "place heads that have no zone, and print the plan"
-  move      | "move HEAD... to ZONE"        | "move heads to a zone"
-  pin       | "pin HEAD... to ZONE"         | "move heads to a zone, and keep them there"
-  unpin     | "unpin HEAD..."               | "let heads move again"
-  split     | "split ZONE HEAD..."          | "give some of a zone's heads a free valve"
+  move      | "move [HEAD...] to ZONE"      | "move heads to a zone"
+  pin       | "pin [HEAD...] to ZONE"       | "move heads to a zone, and keep them there"
+  unpin     | "unpin [HEAD...]"             | "let heads move again"
+  split     | "split ZONE [HEAD...]"        | "give some of a zone's heads a free valve"
   help      | "help"                        | "print this list"
   quit      | "quit"                        | "stop"
 }
 
 pub fn help() -> Text {
-  unicode.format_table(Verb.all.map(verb => ["{verb.usage}", "{verb.summary}"]), []).trim_end()
+  rows: List<List<Text>> = Verb.all.map(verb => ["{verb.usage}", "{verb.summary}"])
+  unicode.format_table(rows, []) + "Leave out the heads to pick them from a list."
 }
 
 fn parse_positive(word: Str, what: Str) -> Positive {
@@ -70,15 +72,13 @@ fn parse_tolerance(text: Str) -> Tolerance? {
 // "Back  Lawn" and "back lawn" are the same planting.
 fn parse_planting(words: [Str]) -> Text { unicode.name_key(words.join(" ")) }
 
-fn parse_names(words: [Str]) -> List<Text>? {
-  if words.is_empty() { none } else { words.map(word => "{word}") }
-}
+fn parse_names(words: [Str]) -> List<Text> { words.map(word => "{word}") }
 
-// Reads "HEAD... to ZONE".
+// Reads "[HEAD...] to ZONE".
 fn parse_destination(words: [Str]) -> (List<Text>, Zone)? {
   [.., to, zone] = words else return none
   if to.lower_ascii() != "to" { return none }
-  (try parse_names(words[..words.size - 2]), parse_count(zone, "the zone"))
+  (parse_names(words[..words.size - 2]), parse_count(zone, "the zone"))
 }
 
 // Returns none if the words don't have the form in the verb's usage.
@@ -106,7 +106,7 @@ fn parse_operands(verb: Verb, words: [Str]) -> Command? {
         planting: parse_planting(words[3..]),
       })
     }
-    :remove => :remove(try parse_names(words))
+    :remove => :remove(parse_names(words))
     :plan => if words.is_empty() { :show_plan } else { none }
     :move => {
       (names, zone) = try parse_destination(words)
@@ -116,10 +116,10 @@ fn parse_operands(verb: Verb, words: [Str]) -> Command? {
       (names, zone) = try parse_destination(words)
       :pin(names, zone)
     }
-    :unpin => :unpin(try parse_names(words))
+    :unpin => :unpin(parse_names(words))
     :split => {
       zone = parse_count(try words.first(), "the zone")
-      :split(try parse_names(words[1..]), zone)
+      :split(parse_names(words[1..]), zone)
     }
     :help => :help
     :quit => if words.is_empty() { :quit } else { none }

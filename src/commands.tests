@@ -21,8 +21,9 @@ test "a head's planting is the rest of the line" {
 test "commands that pick heads" {
   expect parse("move a to TO 2") == :move(["a", "to"], 2)
   expect parse("pin a to 1") == :pin(["a"], 1)
+  expect parse("move to 2") == :move([], 2)
   expect parse("split 3 a b") == :split(["a", "b"], 3)
-  expect message_for("move a 2") == "expected move HEAD... to ZONE"
+  expect message_for("move a 2") == "expected move [HEAD...] to ZONE"
   expect message_for("pin a to 0") == "the zone has to be a whole number from 1 up, not 0"
 }
 

@@ -1,6 +1,10 @@
-// Reads the designer's lines, and asks them questions.
+// Reads the designer's lines, and asks them questions: by a menu at a terminal, and otherwise by
+// plain lines.
 import io
+import screen_io
 import system
+import terminal
+import extra/prompt
 import ./commands { Mistake }
 
 // `is_typed` is whether the input is a terminal, and not a file or a pipe.
@@ -27,7 +31,18 @@ pub fn Dialog.read_line(edit self) -> Text? {
   line
 }
 
+// Enter by itself, and Ctrl-C, both mean no.
 pub fn Dialog.confirm(edit self, question: Str) -> Bool {
+  if not @is_typed { return @confirm_by_line(question) }
+
+  terminal.prompt(screen => with screen_io.ScreenIo = screen {
+    prompt.confirm(question, false) catch screen_io.Interrupted(_) { false }
+  }) catch terminal.NoTerminal(_) {
+    @confirm_by_line(question)
+  }
+}
+
+fn Dialog.confirm_by_line(edit self, question: Str) -> Bool {
   Console.print("{question} (yes or no)")
   answer = @read_line() else fail Mistake { message: "the input ended before a yes or no" }
   match answer.trim().lower_ascii() {
@@ -35,4 +50,28 @@ pub fn Dialog.confirm(edit self, question: Str) -> Bool {
     "no" | "n" => false
     else => fail Mistake { message: "expected yes or no, so nothing was changed" }
   }
+}
+
+// Returns the indexes of the choices that the designer picks. Esc and Ctrl-C pick nothing.
+pub fn Dialog.choose(edit self, title: Str, choices: List<Text>) -> List<Size> {
+  if not @is_typed { return @choose_by_line(title, choices) }
+
+  var menu = prompt.Menu.new(title, choices)
+  terminal.prompt(screen => with screen_io.ScreenIo = screen {
+    marked = menu.multi_select() catch screen_io.Interrupted(_) { none }
+    marked else []
+  }) catch terminal.NoTerminal(_) {
+    @choose_by_line(title, choices)
+  }
+}
+
+fn Dialog.choose_by_line(edit self, title: Str, choices: [Text]) -> List<Size> {
+  Console.print("{title} (their numbers, or a blank line for none):")
+  for index, choice in choices { Console.print("  {index + 1}. {choice}") }
+
+  answer = @read_line() else fail Mistake { message: "the input ended before heads were picked" }
+  answer.words().map(word => {
+    if word.to_int() is some(number) and 1 <= number <= choices.size { return number - 1 }
+    fail Mistake { message: "expected numbers from 1 to {choices.size}, not {word}" }
+  })
 }

@@ -1,5 +1,6 @@
 // These tests run the real main on a simulated machine.
-import server/scenarios { CommandResult, run_command }
+import extra/tui
+import server/scenarios { CommandResult, HostProcess, becomes_true, run_command, start_command }
 
 fn with_tool(scene: fn()) { scenarios.run(main, autostart: false, scene) }
 
@@ -104,6 +105,77 @@ test "heads are removed together, or not at all" with scenarios {
 
     expect after_garden("remove a c a\nplan").stdout
       .ends_with(": b\n1 of 1 head placed, on 1 valve.\n")
+  })
+}
+
+test "without a terminal, heads are picked by their numbers" with scenarios {
+  with_tool(() => {
+    list = """
+      Heads to move to zone 2 (their numbers, or a blank line for none):
+        1. a (5.00 gpm, 1.50 in/h, lawn) in zone 1
+        2. b (5.00 gpm, 1.60 in/h, lawn) in zone 1
+
+      """
+    expect after_garden("move to 2\n2") == CommandResult { stdout: list + "b: zone 1 -> zone 2\n" }
+    expect after_garden("move to 2\n\n")
+      == CommandResult { stdout: list + "No heads were picked.\n" }
+    expect after_garden("move to 2\n1 3").stderr == "line 8: expected numbers from 1 to 2, not 3\n"
+    expect after_garden("unpin").stderr == "line 7: there are no heads to unpin\n"
+    expect after_garden("pin c to 2\nunpin\n1\nplan").stdout
+      .ends_with("1. c (3.00 gpm, 1.50 in/h, lawn) pinned to zone 2\n{garden_plan}")
+  })
+}
+
+fn screen(process: HostProcess) -> Text {
+  var pane = tui.Pane.new(80, 24, 0)
+  _ = pane.push(process.terminal_output().bytes)
+  pane.frame(0).text()
+}
+
+// Types the keys, and waits for the screen to show the text.
+fn press(process: HostProcess, keys: Str, expected: Str) {
+  process.type_text(keys)
+  expect becomes_true(1s, () => screen(process).contains(expected))
+}
+
+fn start_at_terminal(settings: Str = "") -> HostProcess {
+  process = start_command(settings, has_terminal: true)
+  press(process, garden.replace("\n", "\r") + "\r", "3 of 3 heads placed")
+  process
+}
+
+test "at a terminal, heads are picked from a menu and a split is confirmed" with scenarios {
+  with_tool(() => {
+    process = start_at_terminal()
+    press(process, "pin to 3\r", "c (3.00 gpm, 1.50 in/h, lawn) in zone 2")
+    press(process, "\u{1b}[B \u{1b}[B \r", "Split zone 1? [y/N]")
+    process.type_text("y\r")
+    press(process, "plan\r", "b (pinned), c (pinned)")
+    process.type_text("quit\r")
+    expect process.wait_for_exit(1s) == 0
+  })
+}
+
+test "at a terminal, Enter or Ctrl-C declines a split, and the session goes on" with scenarios {
+  key = each("\r", "\u{3}")
+  with_tool(() => {
+    process = start_at_terminal()
+    press(process, "split 1 b\r", "Split zone 1? [y/N]")
+    press(process, key, "Nothing was changed.")
+    press(process, "remove\r", "b (5.00 gpm, 1.60 in/h, lawn) in zone 1")
+    press(process, " \u{3}", "No heads were picked.")
+    press(process, "oops\r", "error: oops isn't a command")
+    process.type_text("quit\r")
+    expect process.wait_for_exit(1s) == 0
+  })
+}
+
+test "a terminal that can't draw gets plain lines" with scenarios {
+  with_tool(() => {
+    process = start_at_terminal("TERM=dumb")
+    press(process, "split 1\r", "2. b (5.00 gpm")
+    press(process, "2\r", "Split zone 1? (yes or no)")
+    press(process, "yes\rplan\r", "Zone 3: 5.00 gpm")
   })
 }
 

@@ -64,6 +64,12 @@ fn describe_zone(zone: Zone?) -> Text {
   if zone is some(number) { "zone {number}" } else { "no zone" }
 }
 
+// A head as it's shown in a list to pick from.
+pub fn describe_choice(entry: Entry) -> Text {
+  verb = if entry.is_pinned { "pinned to" } else { "in" }
+  "{describe_head(entry.head)} {verb} {describe_zone(entry.zone)}"
+}
+
 // Returns a line for each head that changes zone.
 pub fn describe_moves(before: Plan, after: Plan) -> List<Text> {
   var lines = List<Text>()

@@ -4,11 +4,13 @@ import ./commands { Command, Mistake }
 import ./design { Design }
 import ./dialog { Dialog }
 import ./limits { Limits }
-import ./plan { Zone }
+import ./plan { Entry, Zone }
 import ./report
 import ./watering { Depth, Depths }
 
 pub type Session { design: Design, depths: Depths, pub dialog: Dialog }
+
+type NothingPicked {}
 
 pub fn Session.new() -> Session {
   Session { design: Design.new(), depths: Depths {}, dialog: Dialog.new() }
@@ -18,7 +20,9 @@ pub fn Session.new() -> Session {
 pub fn Session.step(edit self) -> Bool {
   line = @dialog.read_line() else return false
   command = commands.parse(line) else return true
-  @run(command) catch changes.Refusal(refusal) {
+  {
+    @run(command) catch NothingPicked(_) { Console.print("No heads were picked.") }
+  } catch changes.Refusal(refusal) {
     fail Mistake { message: report.describe_refusal(refusal) }
   }
 
@@ -33,7 +37,7 @@ fn Session.run(edit self, command: Command) {
     :set_tolerance(tolerance) => @set_limits(Limits { ..limits, tolerance })
     :set_depth(depth, planting) => @set_depth(depth, planting)
     :add_head(head) => @design.add(head)
-    :remove(names) => @design.remove(@pick(names))
+    :remove(names) => @remove(names)
     :show_plan => @show_plan()
     :move(names, zone) => @move(names, zone)
     :pin(names, zone) => @pin(names, zone)
@@ -69,30 +73,51 @@ fn Session.show_plan(edit self) {
   Console.print(report.describe_plan(@design.plan, @depths))
 }
 
-// Returns the indexes of the named heads.
-fn Session.pick(self, names: [Text]) -> List<Size> {
-  names.map(name => @design.find(name)
-    else fail Mistake { message: "there's no head named {name}" })
+// Returns the indexes of the named heads. If none is named, the designer picks among those offered.
+fn Session.pick(
+  edit self,
+  names: [Text],
+  action: Str,
+  is_offered: fn(Entry) -> Bool,
+) -> List<Size> {
+  if not names.is_empty() {
+    return names.map(name => @design.find(name)
+      else fail Mistake { message: "there's no head named {name}" })
+  }
+
+  offered = @design.plan.indexes_where(is_offered)
+  if offered.is_empty() { fail Mistake { message: "there are no heads to {action}" } }
+
+  choices = offered.map(index => report.describe_choice(@design.plan.entries[index]))
+  chosen = @dialog.choose("Heads to {action}", choices)
+  if chosen.is_empty() { fail NothingPicked {} }
+  chosen.map(choice => offered[choice])
+}
+
+fn Session.remove(edit self, names: [Text]) {
+  picked = @pick(names, "remove", _ => true)
+  @design.remove(picked)
 }
 
 fn Session.move(edit self, names: [Text], zone: Zone) {
   @check_limits_are_set()
-  picked = @pick(names)
+  picked = @pick(names, "move to zone {zone}", entry => not entry.is_pinned and entry.zone != zone)
   _ = @design.adopt(changes.move(@design.plan, picked, zone), picked, edit @dialog)
 }
 
 fn Session.pin(edit self, names: [Text], zone: Zone) {
   @check_limits_are_set()
-  picked = @pick(names)
+  picked = @pick(names, "pin to zone {zone}", entry => not entry.is_pinned or entry.zone != zone)
   _ = @design.adopt(changes.pin(@design.plan, picked, zone), picked, edit @dialog)
 }
 
 fn Session.unpin(edit self, names: [Text]) {
-  picked = @pick(names)
+  picked = @pick(names, "unpin", entry => entry.is_pinned)
   _ = @design.adopt(changes.unpin(@design.plan, picked), picked, edit @dialog)
 }
 
 fn Session.split(edit self, names: [Text], zone: Zone) {
-  picked = @pick(names)
+  picked =
+    @pick(names, "split from zone {zone}", entry => not entry.is_pinned and entry.zone == zone)
   _ = @design.adopt(changes.split(@design.plan, picked, zone), picked, edit @dialog)
 }
