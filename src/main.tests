@@ -10,7 +10,7 @@ const garden = """
   valves 3
   head a 5 1.5 lawn
   head b 5 1.6 lawn
-  head c 3 1.5 lawn
+  head c 3 1.6 lawn
   plan
   """
 
@@ -18,7 +18,7 @@ const garden_plan = """
   Supply 10.00 gpm, 3 valves, rates within 10%.
   Zone 1: 10.00 gpm, 1.50 to 1.60 in/h, run 20 min
     lawn (0.50 in): a, b
-  Zone 2: 3.00 gpm, 1.50 to 1.50 in/h, run 20 min
+  Zone 2: 3.00 gpm, 1.60 to 1.60 in/h, run 19 min
     lawn (0.50 in): c
   3 of 3 heads placed, on 2 valves.
 
@@ -71,7 +71,7 @@ test "every way of splitting a zone asks first" with scenarios {
     ("split 1 b", "b: zone 1 -> zone 3"),
     ("move b to 3", "b: zone 1 -> zone 3"),
     ("pin b to 3", "b: zone 1 -> zone 3"),
-    ("tolerance 0.05 in/h", "b: zone 1 -> zone 3"),
+    ("tolerance 0.05 in/h", "b: zone 1 -> zone 2"),
     ("move c to 1", "b: zone 1 -> zone 2\nc: zone 2 -> zone 1"),
   )
   with_tool(() => {
@@ -122,7 +122,7 @@ test "without a terminal, heads are picked by their numbers" with scenarios {
     expect after_garden("move to 2\n1 3").stderr == "line 8: expected numbers from 1 to 2, not 3\n"
     expect after_garden("unpin").stderr == "line 7: there are no heads to unpin\n"
     expect after_garden("pin c to 2\nunpin\n1\nplan").stdout
-      .ends_with("1. c (3.00 gpm, 1.50 in/h, lawn) pinned to zone 2\n{garden_plan}")
+      .ends_with("1. c (3.00 gpm, 1.60 in/h, lawn) pinned to zone 2\n{garden_plan}")
   })
 }
 
@@ -147,7 +147,7 @@ fn start_at_terminal(settings: Str = "") -> HostProcess {
 test "at a terminal, heads are picked from a menu and a split is confirmed" with scenarios {
   with_tool(() => {
     process = start_at_terminal()
-    press(process, "pin to 3\r", "c (3.00 gpm, 1.50 in/h, lawn) in zone 2")
+    press(process, "pin to 3\r", "c (3.00 gpm, 1.60 in/h, lawn) in zone 2")
     press(process, "\u{1b}[B \u{1b}[B \r", "Split zone 1? [y/N]")
     process.type_text("y\r")
     press(process, "plan\r", "b (pinned), c (pinned)")

@@ -1,6 +1,7 @@
 // Finds zones for the heads that have none, or says why there isn't one.
-import ./limits { is_within }
-import ./plan { Head, Plan, Zone, total_flow }
+import ./limits { Rate, is_within }
+import ./packing { Bin }
+import ./plan { Entry, Head, Plan, Zone, total_flow }
 
 pub type Reason = over_supply | no_valve | rate_mismatch | zones_full
 pub type Placement = zone(Zone) | unplaced(Reason)
@@ -66,20 +67,109 @@ pub spec fn only_places(before: Plan, after: Plan) -> Bool {
     }
 }
 
-// Gives a zone to each of these heads that has none and fits somewhere.
-pub fn place(edit plan: Plan, indexes: [Size]) {
+// Returns the heads that could be placed, in families: two heads of different families never share
+// a new zone, since their plantings differ or there's too wide a gap between their rates. Searching
+// each family by itself is much quicker.
+fn families(plan: Plan, indexes: [Size]) -> List<List<Size>> {
+  waiting = indexes.filter(
+    index => plan.entries[index].zone is none
+      and plan.entries[index].head.flow <= plan.limits.supply
+  )
+
+  var found = List<List<Size>>()
+  for _, members in waiting.group_by(index => plan.entries[index].head.planting) {
+    var previous: Rate? = none
+    for index in members.sorted_by(member => plan.entries[member].head.rate.units) {
+      rate = plan.entries[index].head.rate
+      if not (previous is some(below) and plan.limits.tolerance.allows(below, rate)) {
+        found.push([])
+      }
+
+      found[found.size - 1].push(index)
+      previous = rate
+    }
+  }
+
+  found
+}
+
+fn bin_for(plan: Plan, zone: Zone) -> Bin {
+  (low, high) = plan.rate_range(zone)
+  Bin { room: plan.limits.supply - plan.flow(zone), low, high }
+}
+
+fn put_all(edit plan: Plan, indexes: [Size], zone: Zone) {
   claim only_places(old plan, plan)
 
+  for index in indexes {
+    if plan.put(index, zone) is not none { panic("the search proposes only zones that fit") }
+  }
+}
+
+// Puts what it can of a family in the zones of its planting, and returns the rest as new zones.
+fn pack_family(edit plan: Plan, family: [Size]) -> List<List<Size>> {
+  claim only_places(old plan, plan)
+
+  heads = family.map(index => plan.entries[index].head)
+  zones = plan.zones().filter(zone => plan.waters(zone, heads[0].planting))
+  var groups = packing.pack(heads, zones.map(zone => bin_for(plan, zone)), plan.limits)
+    .map(members => members.map(member => family[member]))
+
+  for at, zone in zones { put_all(edit plan, groups[at], zone) }
+  groups.split_off(zones.size)
+}
+
+// Gives each group a free valve. If there are too few, those with the most heads get them.
+fn open_zones(edit plan: Plan, groups: [List<Size>]) {
+  claim only_places(old plan, plan)
+
+  largest = groups.sorted_by(group => -group.size)
+  chosen = largest.first_items(min(groups.size, plan.limits.valves - plan.zones().size))
+
+  // Zones are numbered in the order that their heads were entered.
+  for group in chosen.sorted_by(members => members.min() else panic("a new zone has a head")) {
+    put_all(edit plan, group, plan.free_valve() else panic("the free valves were counted"))
+  }
+}
+
+// Tries the heads one at a time. Returns whether it placed any.
+fn fill_gaps(edit plan: Plan, indexes: [Size]) -> Bool {
+  claim only_places(old plan, plan)
+  claim result or every index in indexes { is_settled(plan, plan.entries[index]) }
+
+  var has_placed = false
   for index in indexes {
     entry = plan.entries[index]
     if entry.zone is none and find_zone(plan, entry.head) is :zone(zone) {
       _ = plan.put(index, zone)
+      has_placed = true
     }
   }
+
+  has_placed
+}
+
+// Whether a head has a zone, or else a reason why not.
+pub spec fn is_settled(plan: Plan, entry: Entry) -> Bool {
+  entry.zone is not none or any reason: Reason { is_true(reason, plan, entry.head) }
+}
+
+// Gives a zone to each of these heads that has none and fits somewhere. No other head moves.
+pub fn place(edit plan: Plan, indexes: [Size]) {
+  claim only_places(old plan, plan)
+  claim every index in indexes { is_settled(plan, plan.entries[index]) }
+
+  var groups = List<List<Size>>()
+  for family in families(plan, indexes) { groups.append(pack_family(edit plan, family)) }
+  open_zones(edit plan, groups)
+
+  // Heads of the groups that got no valve may still fit in other zones.
+  while fill_gaps(edit plan, indexes) {}
 }
 
 pub fn place_all(edit plan: Plan) {
   claim only_places(old plan, plan)
+  claim every entry in plan.entries { is_settled(plan, entry) }
 
-  place(edit plan, plan.indexes_where(entry => entry.zone is none))
+  place(edit plan, List.filled_by(plan.entries.size, index => index))
 }

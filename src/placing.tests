@@ -1,4 +1,4 @@
-import ./limits { Limits }
+import ./limits { Amount, Limits }
 import ./samples { head, plan_of, small, zones_of }
 
 test "heads share a valve only if their planting, rate and flow allow it" {
@@ -31,4 +31,53 @@ test "a huge controller takes no longer" {
   var plan = plan_of(Limits { ..small, valves: Int.max_value() }, [(head("a", 1), 0)])
   place_all(edit plan)
   expect zones_of(plan) == [1]
+}
+
+test "when valves are short, the largest groups get them and other heads fill the gaps" {
+  var plan = Plan(Limits { ..small, valves: 1 })
+  plan.add(head("rose", 1, 1, "roses"))
+  for name in ["a", "b", "c"] { plan.add(head(name, 4)) }
+  place_all(edit plan)
+  expect zones_of(plan) == [0, 1, 1, 0]
+}
+
+// A head in whole gallons per minute and hundredths of an inch per hour.
+type Gallons = Int where 1 <= it <= 10
+type RateStep = Int where 0 <= it <= 4
+data Sample { flow: Gallons, step: RateStep, is_lawn: Bool }
+
+fn Sample.rate(self) -> Int { 100 + 5 * @step }
+
+// The model, with a supply of 10 and a tolerance of 10%.
+fn can_share(zone: [Sample]) -> Bool {
+  zone.sum(sample => Int(sample.flow)) <= 10
+    and zone.all(a => zone.all(b => a.is_lawn == b.is_lawn and a.rate() * 10 <= b.rate() * 11))
+}
+
+// Tries every way to divide the heads.
+fn fewest_zones(samples: [Sample], zones: List<List<Sample>>) -> Int {
+  first = samples.first() else return zones.size
+  var fewest = fewest_zones(samples[1..], zones + [[first]])
+  for at in 0..zones.size {
+    var joined = copy zones
+    joined[at].push(first)
+    if can_share(joined[at]) { fewest = min(fewest, fewest_zones(samples[1..], joined)) }
+  }
+
+  fewest
+}
+
+test "a small garden takes the fewest valves that it can" (samples: [Sample; 8], spare: Bool) {
+  fewest = fewest_zones(samples, [])
+  var plan = Plan(Limits { ..small, valves: if spare { 9 } else { fewest } })
+  for sample in samples {
+    planting = if sample.is_lawn { "lawn" } else { "roses" }
+    plan.add(head("h", Amount.units(100 * sample.flow), Amount.units(sample.rate()), planting))
+  }
+
+  place_all(edit plan)
+  expect not zones_of(plan).has(0) and plan.zones().size == fewest
+  for zone in plan.zones() {
+    expect can_share(plan.indexes_where(entry => entry.zone == zone).map(index => samples[index]))
+  }
 }

@@ -136,6 +136,13 @@ pub fn Plan.flow(self, zone: Zone) -> Amount {
   Amount.units(@entries.sum(entry => if entry.zone == zone { entry.head.flow.units } else { 0 }))
 }
 
+// Returns the lowest and highest precipitation rates of a zone that's in use.
+pub fn Plan.rate_range(self, zone: Zone) -> (Rate, Rate) {
+  rates = @entries.filter_map(entry => if entry.zone == zone { entry.head.rate } else { none })
+  (some(low), some(high)) = (rates.min(), rates.max()) else panic("the zone is in use")
+  (low, high)
+}
+
 pub fn Plan.matches_rate(self, zone: Zone, rate: Rate) -> Bool {
   @entries.all(entry => entry.zone != zone or @limits.tolerance.allows(entry.head.rate, rate))
 }

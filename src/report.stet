@@ -27,8 +27,7 @@ fn name_and_pin(entry: Entry) -> Text {
 
 fn zone_lines(plan: Plan, zone: Zone, depths: Depths) -> List<Text> {
   entries = plan.entries.filter(entry => entry.zone == zone)
-  rates = entries.map(entry => entry.head.rate)
-  (some(low), some(high)) = (rates.min(), rates.max()) else panic("a listed zone has a head")
+  (low, high) = plan.rate_range(zone)
   minutes = watering.run_minutes(plan, zone, depths)
 
   var lines: List<Text> = [
