@@ -16,6 +16,7 @@ pub type Command =
   | add_head(Head)
   | remove(names: List<Text>)
   | show_plan
+  | regroup
   | move(names: List<Text>, zone: Zone)
   | pin(names: List<Text>, zone: Zone)
   | unpin(names: List<Text>)
@@ -31,6 +32,7 @@ table Verb  | usage: Str                    | summary: Str {
   head      | "head NAME GPM IN/H PLANTING" | "add a head, as in: head a1 1.85 1.6 lawn"
   remove    | "remove [HEAD...]"            | "remove heads"
   plan      | "plan"                        | "place heads that have no zone, and print the plan"
+  regroup   | "regroup"                     | "look for a better grouping of all unpinned heads"
   move      | "move [HEAD...] to ZONE"      | "move heads to a zone"
   pin       | "pin [HEAD...] to ZONE"       | "move heads to a zone, and keep them there"
   unpin     | "unpin [HEAD...]"             | "let heads move again"
@@ -108,6 +110,7 @@ fn parse_operands(verb: Verb, words: [Str]) -> Command? {
     }
     :remove => :remove(parse_names(words))
     :plan => if words.is_empty() { :show_plan } else { none }
+    :regroup => if words.is_empty() { :regroup } else { none }
     :move => {
       (names, zone) = try parse_destination(words)
       :move(names, zone)

@@ -95,6 +95,20 @@ test "a pin holds until it's taken off" with scenarios {
   })
 }
 
+test "regrouping is suggested when it would place more, and asks before it splits" with scenarios {
+  with_tool(() => {
+    expect after_garden("regroup") == CommandResult { stdout: "No better grouping was found.\n" }
+
+    lines = "split 1 b\ny\nhead d 9 1.5 lawn\nplan\nregroup\n"
+    declined = after_garden(lines + "no\nplan").stdout
+    expect declined.contains(
+      "Type regroup to place 1 more.\nb: zone 3 -> zone 1\nd: no zone -> zone 3\n"
+    )
+    expect declined.ends_with("3 of 4 heads placed, on 3 valves.\nType regroup to place 1 more.\n")
+    expect after_garden(lines + "yes\nplan").stdout.ends_with("4 of 4 heads placed, on 3 valves.\n")
+  })
+}
+
 test "heads are removed together, or not at all" with scenarios {
   with_tool(() => {
     expect after_garden("remove a x\nplan") == CommandResult {

@@ -98,7 +98,8 @@ fn bin_for(plan: Plan, zone: Zone) -> Bin {
   Bin { room: plan.limits.supply - plan.flow(zone), low, high }
 }
 
-fn put_all(edit plan: Plan, indexes: [Size], zone: Zone) {
+// Puts heads that are known to fit into a zone.
+pub fn put_all(edit plan: Plan, indexes: [Size], zone: Zone) {
   claim only_places(old plan, plan)
 
   for index in indexes {
@@ -120,7 +121,7 @@ fn pack_family(edit plan: Plan, family: [Size]) -> List<List<Size>> {
 }
 
 // Gives each group a free valve. If there are too few, those with the most heads get them.
-fn open_zones(edit plan: Plan, groups: [List<Size>]) {
+pub fn open_zones(edit plan: Plan, groups: [List<Size>]) {
   claim only_places(old plan, plan)
 
   largest = groups.sorted_by(group => -group.size)

@@ -100,6 +100,8 @@ pub fn Plan.zones(self) -> List<Zone> {
   zones.keys().sorted()
 }
 
+pub fn Plan.unplaced_count(self) -> Int { @entries.count(entry => entry.zone is none) }
+
 pub fn Plan.is_in_use(self, zone: Zone) -> Bool { @entries.any(entry => entry.zone == zone) }
 
 pub fn Plan.waters(self, zone: Zone, planting: Str) -> Bool {

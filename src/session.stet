@@ -5,6 +5,7 @@ import ./design { Design }
 import ./dialog { Dialog }
 import ./limits { Limits }
 import ./plan { Entry, Zone }
+import ./regrouping
 import ./report
 import ./watering { Depth, Depths }
 
@@ -39,6 +40,7 @@ fn Session.run(edit self, command: Command) {
     :add_head(head) => @design.add(head)
     :remove(names) => @remove(names)
     :show_plan => @show_plan()
+    :regroup => @regroup()
     :move(names, zone) => @move(names, zone)
     :pin(names, zone) => @pin(names, zone)
     :unpin(names) => @unpin(names)
@@ -71,6 +73,21 @@ fn Session.show_plan(edit self) {
   @check_limits_are_set()
   @design.place_all()
   Console.print(report.describe_plan(@design.plan, @depths))
+
+  unplaced = @design.plan.unplaced_count()
+  if unplaced > 0 and regrouping.regroup(@design.plan) is some(better) {
+    gain = unplaced - better.unplaced_count()
+    if gain > 0 { Console.print("Type regroup to place {gain} more.") }
+  }
+}
+
+fn Session.regroup(edit self) {
+  @check_limits_are_set()
+  if regrouping.regroup(@design.plan) is some(better) {
+    _ = @design.adopt(better, [], edit @dialog)
+  } else {
+    Console.print("No better grouping was found.")
+  }
 }
 
 // Returns the indexes of the named heads. If none is named, the designer picks among those offered.

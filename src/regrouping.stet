@@ -1,0 +1,56 @@
+// Groups every unpinned head afresh, since a plan that grew a change at a time may waste valves.
+import ./placing { only_places }
+import ./plan { Plan, Zone, keeps_pins }
+
+fn pins_only(plan: Plan) -> Plan {
+  claim result.limits == plan.limits and keeps_pins(plan, result)
+
+  var lifted = copy plan
+  for index, entry in plan.entries {
+    if not entry.is_pinned { lifted.lift(index) }
+  }
+
+  lifted
+}
+
+// Returns the valve that the most of these heads were on before, of those that are still free.
+fn former_valve(before: Plan, after: Plan, members: [Size]) -> Zone? {
+  valves = members.filter_map(index => before.entries[index].zone)
+  valves
+    .filter(valve => not after.is_in_use(valve))
+    .max_by(valve => valves.count(each => each == valve))
+}
+
+// Copies the zones of `fresh` into `after`, which has only the pins. A zone keeps the valve that
+// its heads had before where it can, so that few heads move.
+fn copy_zones(before: Plan, fresh: Plan, edit after: Plan) {
+  claim only_places(old after, after)
+
+  pinned_zones = after.zones()
+  var without_valve = List<List<Size>>()
+  for zone in fresh.zones() {
+    members = fresh.indexes_where(entry => entry.zone == zone and not entry.is_pinned)
+    valve: Zone? = if pinned_zones.has(zone) { zone } else { former_valve(before, after, members) }
+    if valve is some(kept) {
+      placing.put_all(edit after, members, kept)
+    } else {
+      without_valve.push(members)
+    }
+  }
+
+  placing.open_zones(edit after, without_valve)
+}
+
+// Returns a plan that places more heads, or as many on fewer valves, if it finds one.
+pub fn regroup(plan: Plan) -> Plan? {
+  claim if result is some(after) { after.limits == plan.limits and keeps_pins(plan, after) }
+  claim if result is some(after) { after.unplaced_count() <= plan.unplaced_count() }
+
+  var after = pins_only(plan), fresh = pins_only(plan)
+  placing.place_all(edit fresh)
+  copy_zones(plan, fresh, edit after)
+
+  is_better =
+    (after.unplaced_count(), after.zones().size) < (plan.unplaced_count(), plan.zones().size)
+  if is_better { after } else { none }
+}

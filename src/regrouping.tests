@@ -1,0 +1,30 @@
+import ./changes
+import ./limits { Limits }
+import ./samples { head, plan_of, small, zones_of }
+
+// Two zones would do: 6 + 4 and 7 + 3.
+fn wasteful() -> Plan {
+  plan_of(small, [(head("a", 6), 3), (head("b", 3), 1), (head("c", 4), 1), (head("d", 7), 2)])
+}
+
+fn regrouped_zones(plan: Plan) -> List<Int>? { regroup(plan).map(zones_of) }
+
+test "it frees a valve, and keeps zones on valves that their heads had" {
+  expect regrouped_zones(wasteful()) == [3, 1, 3, 1]
+}
+
+test "it builds around pinned heads" {
+  expect regrouped_zones(changes.pin(wasteful(), [3], 2)) == [3, 2, 3, 2]
+  expect regrouped_zones(changes.pin(wasteful(), [1, 2], 1)) is none
+}
+
+test "it makes room for a head that was left out" {
+  heads = [(head("a", 6), 2), (head("b", 3), 1), (head("c", 4), 1), (head("d", 7), 0)]
+  expect regrouped_zones(plan_of(Limits { ..small, valves: 2 }, heads)) == [2, 1, 2, 1]
+}
+
+test "it leaves alone a plan that it can't better" {
+  mixed = [(head("a", 1), 1), (head("b", 1, 1, "roses"), 1)]
+  expect regroup(plan_of(Limits { ..small, valves: each(1, 2) }, mixed)) is none
+  expect regroup(Plan(small)) is none
+}
