@@ -4,7 +4,7 @@ import ./commands { Mistake }
 import ./dialog { Dialog }
 import ./limits { Limits }
 import ./placing
-import ./plan { Head, Plan, has_same_heads }
+import ./plan { Entry, Head, Plan, has_same_heads }
 import ./report
 import ./splits { splits_nothing }
 
@@ -19,6 +19,9 @@ pub fn Design.find(self, name: Str) -> Size? {
 }
 
 pub fn Design.add(edit self, head: Head) {
+  claim @plan.entries
+    == if succeeds { old @plan.entries + [Entry { head }] } else { old @plan.entries }
+
   if @find(head.name) is not none {
     fail Mistake { message: "there's already a head named {head.name}" }
   }
@@ -34,6 +37,7 @@ pub fn Design.remove(edit self, picked: [Size]) {
 
 pub fn Design.place_all(edit self) {
   claim placing.only_places(old @plan, @plan)
+  claim every entry in @plan.entries { placing.is_settled(@plan, entry) }
 
   placing.place_all(edit @plan)
 }

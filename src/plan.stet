@@ -140,6 +140,13 @@ pub fn Plan.flow(self, zone: Zone) -> Amount {
 
 // Returns the lowest and highest precipitation rates of a zone that's in use.
 pub fn Plan.rate_range(self, zone: Zone) -> (Rate, Rate) {
+  claim every entry in @entries {
+    if entry.zone == zone { result.0 <= entry.head.rate <= result.1 }
+  }
+
+  claim any entry in @entries { entry.zone == zone and entry.head.rate == result.0 }
+  claim any entry in @entries { entry.zone == zone and entry.head.rate == result.1 }
+
   rates = @entries.filter_map(entry => if entry.zone == zone { entry.head.rate } else { none })
   (some(low), some(high)) = (rates.min(), rates.max()) else panic("the zone is in use")
   (low, high)

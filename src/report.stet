@@ -41,8 +41,9 @@ fn zone_lines(plan: Plan, zone: Zone, depths: Depths) -> List<Text> {
   lines
 }
 
-// Call `placing.place_all` first, so that each head without a zone has a reason.
 pub fn describe_plan(plan: Plan, depths: Depths) -> Text {
+  proved require every entry in plan.entries { placing.is_settled(plan, entry) }
+
   var lines: List<Text> = [describe_limits(plan.limits)]
   for zone in plan.zones() { lines.append(zone_lines(plan, zone, depths)) }
 
