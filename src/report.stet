@@ -56,7 +56,8 @@ pub fn describe_plan(plan: Plan, depths: Depths) -> Text {
 
   heads = plan.entries.size.with_noun("head", "heads")
   valves = plan.zones().size.with_noun("valve", "valves")
-  lines.push("{plan.entries.size - unplaced.size} of {heads} placed, on {valves}.")
+  placed = (plan.entries.size - unplaced.size).with_commas()
+  lines.push("{placed} of {heads} placed, on {valves}.")
   lines.join("\n")
 }
 
