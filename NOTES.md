@@ -18,3 +18,21 @@
 5. No zone is split unless I say yes.
 6. A head that I pinned stays in its zone until I unpin it, pin it elsewhere or remove it.
 7. A zone's run time gives each of its heads the target depth, and is no longer than that takes.
+
+## Other rules
+- Flows, rates and depths are above 0. A number with more than two decimals is refused, not rounded.
+- A head's name is one word, and a planting is the rest of its line. Neither depends on case, and
+  plantings are printed in lower case. Two heads can't share a name.
+- To change a head, remove it and add it again.
+- A new head has no zone until `plan`, `regroup`, `move` or `pin` gives it one.
+- A zone has its valve's number, and an emptied zone doesn't renumber the others.
+- Heads that are moved or pinned into a zone push out the unpinned heads that they don't fit with.
+  The move is refused if they don't fit with each other, or with the zone's pinned heads.
+- New limits move only heads that no longer fit, and earlier heads keep their zone first. Limits that
+  a pinned head wouldn't fit are refused.
+- When there are too few valves, the groups with the most heads get them.
+- `plan` suggests `regroup` if that would place more heads.
+- A refused line changes nothing, and the session goes on. A line with a control character is refused.
+- Where an answer is read as a line, anything but yes, y, no or n declines the split and is refused.
+  In the terminal's own question, Enter and Ctrl-C decline it.
+- Blank lines, and lines that begin with #, are skipped.
