@@ -35,4 +35,4 @@
 - A refused line changes nothing, and the session goes on. A line with a control character is refused.
 - Where an answer is read as a line, anything but yes, y, no or n declines the split and is refused.
   In the terminal's own question, Enter and Ctrl-C decline it.
-- Blank lines, and lines that begin with #, are skipped.
+- Between commands, blank lines and lines that begin with # are skipped.
