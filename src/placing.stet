@@ -1,46 +1,59 @@
 // Finds zones for the heads that have none, or says why there isn't one.
 import ./limits { Rate, is_within }
 import ./packing { Bin }
-import ./plan { Entry, Head, Plan, Zone, total_flow }
+import ./plan { Entry, Head, Plan, Zone, fits, has_matching_rates, total_flow }
 
 pub type Reason = over_supply | no_valve | rate_mismatch | zones_full
 pub type Placement = zone(Zone) | unplaced(Reason)
-
-spec fn has_matching_rates(plan: Plan, zone: Zone, head: Head) -> Bool {
-  every entry in plan.entries {
-    if entry.zone == zone {
-      is_within(plan.limits.tolerance, entry.head.rate, head.rate)
-        and is_within(plan.limits.tolerance, head.rate, entry.head.rate)
-    }
-  }
-}
 
 spec fn has_no_free_valve(plan: Plan) -> Bool {
   every zone: Zone { zone > plan.limits.valves or plan.is_in_use(zone) }
 }
 
-// What each reason tells the designer.
+// Whether the zone waters the head's planting, at rates that match the head's.
+spec fn is_match(plan: Plan, zone: Zone, head: Head) -> Bool {
+  plan.waters(zone, head.planting) and has_matching_rates(plan.limits, plan.entries, zone, head)
+}
+
+// What each reason tells the designer. A reason that speaks of some zones needs there to be one.
 pub spec fn is_true(reason: Reason, plan: Plan, head: Head) -> Bool {
+  needs_a_valve = head.flow <= plan.limits.supply and has_no_free_valve(plan)
+  is_watered = any zone: Zone { plan.waters(zone, head.planting) }
+  has_match = any zone: Zone { is_match(plan, zone, head) }
   match reason {
     :over_supply => head.flow > plan.limits.supply
-    :no_valve => has_no_free_valve(plan)
-      and every zone: Zone { not plan.waters(zone, head.planting) }
-    :rate_mismatch => has_no_free_valve(plan) and every zone: Zone {
-      if plan.waters(zone, head.planting) { not has_matching_rates(plan, zone, head) }
-    }
-    :zones_full => has_no_free_valve(plan) and every zone: Zone {
-      if plan.waters(zone, head.planting) and has_matching_rates(plan, zone, head) {
+    :no_valve => needs_a_valve and not is_watered
+    :rate_mismatch => needs_a_valve and is_watered and not has_match
+    :zones_full => needs_a_valve and has_match and every zone: Zone {
+      if is_match(plan, zone, head) {
         total_flow(plan.entries, zone) + head.flow.units > plan.limits.supply.units
       }
     }
   }
 }
 
+// A wrong reason can't pass for a true one, since at most one is true of a head.
+pub proof fn has_one_reason(plan: Plan, head: Head, first: Reason, second: Reason) {
+  require is_true(first, plan, head) and is_true(second, plan, head)
+  claim first == second
+}
+
+// Whether the head could join this zone, without breaking a limit or adding a planting to it.
+pub spec fn has_room(plan: Plan, zone: Zone, head: Head) -> Bool {
+  fits(plan.limits, plan.entries, zone, head)
+    and (plan.waters(zone, head.planting) or not plan.is_in_use(zone))
+}
+
+// Whatever the reason, a head isn't left dry while there's room for it.
+pub proof fn has_no_room(plan: Plan, head: Head, reason: Reason) {
+  require is_true(reason, plan, head)
+  claim every zone: Zone { not has_room(plan, zone, head) }
+}
+
 // Returns the first zone of the head's planting that it fits, or else a free valve.
 pub fn find_zone(plan: Plan, head: Head) -> Placement {
   claim match result {
-    :zone(zone) => plan.misfit(head, zone) is none
-      and (plan.waters(zone, head.planting) or not plan.is_in_use(zone))
+    :zone(zone) => has_room(plan, zone, head)
     :unplaced(reason) => is_true(reason, plan, head)
   }
 

@@ -27,6 +27,12 @@ test "each head that's left out has its reason" {
   expect find_zone(plan, head("c", 2)) == :zone(1)
 }
 
+test "a free valve is the last resort, and another planting's zone is none at all" {
+  plan = plan_of(small, [(head("rose", 1, 1, "roses"), 1), (head("a", 8), 3)])
+  expect find_zone(plan, head("b", 2)) == :zone(3)
+  expect find_zone(plan, head("b", 3)) == :zone(2)
+}
+
 test "a huge controller takes no longer" {
   var plan = plan_of(Limits { ..small, valves: Int.max_value() }, [(head("a", 1), 0)])
   place_all(edit plan)
@@ -39,6 +45,15 @@ test "when valves are short, the largest groups get them and other heads fill th
   for name in ["a", "b", "c"] { plan.add(head(name, 4)) }
   place_all(edit plan)
   expect zones_of(plan) == [0, 1, 1, 0]
+}
+
+test "a head whose group got no valve takes the room that's left in another zone" {
+  var plan = Plan(Limits { ..small, valves: 1 })
+  plan.add(head("big", 9))
+  plan.add(head("small", 1))
+  for name in ["a", "b", "c"] { plan.add(head(name, 3)) }
+  place_all(edit plan)
+  expect zones_of(plan) == [0, 1, 1, 1, 1]
 }
 
 // A head in whole gallons per minute and hundredths of an inch per hour.

@@ -22,6 +22,23 @@ pub spec fn total_flow(entries: [Entry], zone: Int) -> Int {
   })
 }
 
+// Whether one more head would be within the tolerance of each head that's in a zone.
+pub spec fn has_matching_rates(limits: Limits, entries: [Entry], zone: Int, head: Head) -> Bool {
+  every entry in entries {
+    if entry.zone is some(own) and own == zone {
+      is_within(limits.tolerance, entry.head.rate, head.rate)
+        and is_within(limits.tolerance, head.rate, entry.head.rate)
+    }
+  }
+}
+
+// Whether a zone could take one more head, and still keep to the limits.
+pub spec fn fits(limits: Limits, entries: [Entry], zone: Int, head: Head) -> Bool {
+  zone <= limits.valves
+    and has_matching_rates(limits, entries, zone, head)
+    and total_flow(entries, zone) + head.flow.units <= limits.supply.units
+}
+
 pub type Plan { pub readonly limits: Limits, pub readonly entries: List<Entry> }
   // No zone draws more than the supply.
   claim every zone: Zone { total_flow(@entries, zone) <= @limits.supply.units }
@@ -102,9 +119,15 @@ pub fn Plan.zones(self) -> List<Zone> {
 
 pub fn Plan.unplaced_count(self) -> Int { @entries.count(entry => entry.zone is none) }
 
-pub fn Plan.is_in_use(self, zone: Zone) -> Bool { @entries.any(entry => entry.zone == zone) }
+pub fn Plan.is_in_use(self, zone: Zone) -> Bool {
+  claim result == any entry in @entries { entry.zone == zone }
+
+  @entries.any(entry => entry.zone == zone)
+}
 
 pub fn Plan.waters(self, zone: Zone, planting: Str) -> Bool {
+  claim result == any entry in @entries { entry.zone == zone and entry.head.planting == planting }
+
   @entries.any(entry => entry.zone == zone and entry.head.planting == planting)
 }
 
@@ -158,6 +181,14 @@ pub fn Plan.matches_rate(self, zone: Zone, rate: Rate) -> Bool {
 
 // Returns what keeps one more head out of a zone, or none if it fits.
 pub fn Plan.misfit(self, head: Head, zone: Zone) -> Misfit? {
+  claim (result is none) == fits(@limits, @entries, zone, head)
+  claim match result {
+    none => true
+    some(:no_such_valve) => zone > @limits.valves
+    some(:rate_mismatch) => not has_matching_rates(@limits, @entries, zone, head)
+    some(:over_supply) => total_flow(@entries, zone) + head.flow.units > @limits.supply.units
+  }
+
   if zone > @limits.valves { return :no_such_valve }
   if not @matches_rate(zone, head.rate) { return :rate_mismatch }
   if head.flow > @limits.supply - @flow(zone) { return :over_supply }

@@ -41,6 +41,19 @@ fn zone_lines(plan: Plan, zone: Zone, depths: Depths) -> List<Text> {
   lines
 }
 
+// A head that's listed as unplaced, with the one reason that's true of it.
+fn unplaced_line(plan: Plan, head: Head) -> Text {
+  proved require any reason: Reason { placing.is_true(reason, plan, head) }
+  claim every reason: Reason {
+    if placing.is_true(reason, plan, head) {
+      result == "  {describe_head(head)}: {describe_reason(reason)}"
+    }
+  }
+
+  :unplaced(reason) = placing.find_zone(plan, head) else panic("what fits has been placed")
+  "  {describe_head(head)}: {describe_reason(reason)}"
+}
+
 pub fn describe_plan(plan: Plan, depths: Depths) -> Text {
   proved require every entry in plan.entries { placing.is_settled(plan, entry) }
 
@@ -49,10 +62,7 @@ pub fn describe_plan(plan: Plan, depths: Depths) -> Text {
 
   unplaced = plan.entries.filter(entry => entry.zone is none)
   if not unplaced.is_empty() { lines.push("Couldn't be placed:") }
-  for entry in unplaced {
-    :unplaced(reason) = placing.find_zone(plan, entry.head) else panic("what fits has been placed")
-    lines.push("  {describe_head(entry.head)}: {describe_reason(reason)}")
-  }
+  for entry in unplaced { lines.push(unplaced_line(plan, entry.head)) }
 
   heads = plan.entries.size.with_noun("head", "heads")
   valves = plan.zones().size.with_noun("valve", "valves")

@@ -7,7 +7,11 @@ pub type Depth = Positive  // inches
 // The target depths. A planting without one of its own gets the standard one.
 pub data Depths { standard: Depth = 0.50, by_planting: Map<Text, Depth> = Map() }
 
-pub fn Depths.of(self, planting: Str) -> Depth { @by_planting.get(planting) else @standard }
+pub fn Depths.of(self, planting: Str) -> Depth {
+  claim result == if @by_planting.has(planting) { @by_planting[planting] } else { @standard }
+
+  @by_planting.get(planting) else @standard
+}
 
 spec fn gets_enough(head: Head, depths: Depths, minutes: Int) -> Bool {
   head.rate.units * minutes >= depths.of(head.planting).units * 60
