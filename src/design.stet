@@ -9,16 +9,31 @@ import ./report
 import ./splits { splits_nothing }
 
 pub type Design { pub readonly plan: Plan }
+  // No two heads share a name, so a name picks just one.
+  claim every j, later in @plan.entries {
+    every i in 0..j { not is_named(@plan.entries[i].head, later.head.name) }
+  }
+
+pub fn is_named(head: Head, name: Str) -> Bool {
+  unicode.name_key(head.name) == unicode.name_key(name)
+}
 
 pub fn Design.new() -> Design { Design { plan: Plan(Limits {}) } }
 
 // Returns the index of the head with this name, in any case.
 pub fn Design.find(self, name: Str) -> Size? {
+  claim match result {
+    some(index) => index < @plan.entries.size and is_named(@plan.entries[index].head, name)
+    none => every entry in @plan.entries { not is_named(entry.head, name) }
+  }
+
   key = unicode.name_key(name)
   @plan.entries.find_where(entry => unicode.name_key(entry.head.name) == key)
 }
 
 pub fn Design.add(edit self, head: Head) {
+  claim fails == any entry in old @plan.entries { is_named(entry.head, head.name) }
+  claim @plan.limits == old @plan.limits
   claim @plan.entries
     == if succeeds { old @plan.entries + [Entry { head }] } else { old @plan.entries }
 
@@ -29,8 +44,27 @@ pub fn Design.add(edit self, head: Head) {
   @plan.add(head)
 }
 
+// The entries from `first` on that weren't picked, in order, each with its zone and its pin.
+pub spec fn unpicked(entries: [Entry], picked: [Size], first: Int) -> [Entry] {
+  if not 0 <= first < entries.size { return [] }
+  rest = unpicked(entries, picked, first + 1)
+  if picked.has(first) { rest } else { [entries[first]] + rest }
+}
+
 pub fn Design.remove(edit self, picked: [Size]) {
+  claim @plan.limits == old @plan.limits
+  claim @plan.entries == unpicked(old @plan.entries, picked, 0)
+
+  // Every other head keeps its zone and its pin, and no picked head is left.
+  claim every i, was in old @plan.entries { picked.has(i) or @plan.entries.has(was) }
+  claim every entry in @plan.entries {
+    any i, was in old @plan.entries { was == entry and not picked.has(i) }
+  }
+
   for index in reverse 0..@plan.entries.size {
+    invariant @plan.entries
+      == (old @plan.entries)[..index] + unpicked(old @plan.entries, picked, index)
+
     if picked.has(index) { @plan.remove(index) }
   }
 }
