@@ -2,7 +2,7 @@
 // replaces the old one.
 import ./limits { Limits }
 import ./placing
-import ./plan { Misfit, Plan, Zone, has_same_heads, keeps_pins }
+import ./plan { Entry, Misfit, Plan, Zone, has_same_heads, keeps_pins }
 
 pub type Refusal =
   | is_pinned(name: Text)
@@ -36,7 +36,7 @@ pub fn with_limits(plan: Plan, limits: Limits) -> Plan {
   for index, entry in plan.entries {
     invariant after.limits == limits and after.entries.size == index
     invariant every i, was in plan.entries[..index] {
-      after.entries[i].head == was.head and (not was.is_pinned or after.entries[i] == was)
+      after.entries[i] == if was.is_pinned { was } else { Entry { head: was.head } }
     }
 
     after.add(entry.head)

@@ -1,7 +1,7 @@
 // Finds zones for the heads that have none, or says why there isn't one.
 import ./limits { Rate, is_within }
 import ./packing { Bin }
-import ./plan { Entry, Head, Plan, Zone, fits, has_matching_rates, total_flow }
+import ./plan { Entry, Head, Plan, Zone, fits, has_matching_rates, mixes_nothing, total_flow }
 
 pub type Reason = over_supply | no_valve | rate_mismatch | zones_full
 pub type Placement = zone(Zone) | unplaced(Reason)
@@ -76,23 +76,58 @@ pub spec fn only_places(before: Plan, after: Plan) -> Bool {
   after.limits == before.limits
     and after.entries.size == before.entries.size
     and every i, was in before.entries {
-      after.entries[i].head == was.head and (was.zone is none or after.entries[i] == was)
+      after.entries[i].head == was.head
+        and after.entries[i].is_pinned == was.is_pinned
+        and (was.zone is none or after.entries[i].zone == was.zone)
     }
+}
+
+// Whether every head but these is as it was.
+pub spec fn leaves_others(before: Plan, after: Plan, indexes: [Size]) -> Bool {
+  after.entries.size == before.entries.size
+    and every i, was in before.entries { indexes.has(i) or after.entries[i] == was }
+}
+
+pub spec fn is_one_planting(plan: Plan, indexes: [Size]) -> Bool {
+  (every i in indexes { i < plan.entries.size }) and every i in indexes {
+    every j in indexes {
+      plan.entries[i].head.planting == plan.entries[j].head.planting
+    }
+  }
+}
+
+// Whether each group has only heads from `indexes`, all of one planting.
+spec fn are_groups_of(plan: Plan, groups: [List<Size>], indexes: [Size]) -> Bool {
+  every group in groups {
+    is_one_planting(plan, group) and every i in group { indexes.has(i) }
+  }
 }
 
 // Returns the heads that could be placed, in families: two heads of different families never share
 // a new zone, since their plantings differ or there's too wide a gap between their rates. Searching
 // each family by itself is much quicker.
 fn families(plan: Plan, indexes: [Size]) -> List<List<Size>> {
+  claim are_groups_of(plan, result, indexes)
+
   waiting = indexes.filter(
     index => plan.entries[index].zone is none
       and plan.entries[index].head.flow <= plan.limits.supply
   )
 
   var found = List<List<Size>>()
-  for _, members in waiting.group_by(index => plan.entries[index].head.planting) {
+  for planting, members in waiting.group_by(index => plan.entries[index].head.planting) {
+    invariant are_groups_of(plan, found, indexes)
+
+    prove every i in members {
+      indexes.has(i) and i < plan.entries.size and plan.entries[i].head.planting == planting
+    }
+
     var previous: Rate? = none
     for index in members.sorted_by(member => plan.entries[member].head.rate.units) {
+      invariant are_groups_of(plan, found, indexes)
+      invariant previous is none
+        or (found.size > 0 and every i in found[found.size - 1] { members.has(i) })
+
       rate = plan.entries[index].head.rate
       if not (previous is some(below) and plan.limits.tolerance.allows(below, rate)) {
         found.push([])
@@ -113,7 +148,13 @@ fn bin_for(plan: Plan, zone: Zone) -> Bin {
 
 // Puts heads that are known to fit into a zone.
 pub fn put_all(edit plan: Plan, indexes: [Size], zone: Zone) {
-  claim only_places(old plan, plan)
+  proved require (not plan.is_in_use(zone) and is_one_planting(plan, indexes))
+    or every i in indexes {
+      i < plan.entries.size and plan.waters(zone, plan.entries[i].head.planting)
+    }
+
+  claim only_places(old plan, plan) and leaves_others(old plan, plan, indexes)
+  claim mixes_nothing(old plan, plan)
 
   for index in indexes {
     if plan.put(index, zone) is not none { panic("the search proposes only zones that fit") }
@@ -122,7 +163,10 @@ pub fn put_all(edit plan: Plan, indexes: [Size], zone: Zone) {
 
 // Puts what it can of a family in the zones of its planting, and returns the rest as new zones.
 fn pack_family(edit plan: Plan, family: [Size]) -> List<List<Size>> {
-  claim only_places(old plan, plan)
+  proved require is_one_planting(plan, family)
+  claim only_places(old plan, plan) and leaves_others(old plan, plan, family)
+  claim mixes_nothing(old plan, plan)
+  claim are_groups_of(plan, result, family)
 
   heads = family.map(index => plan.entries[index].head)
   zones = plan.zones().filter(zone => plan.waters(zone, heads[0].planting))
@@ -135,7 +179,11 @@ fn pack_family(edit plan: Plan, family: [Size]) -> List<List<Size>> {
 
 // Gives each group a free valve. If there are too few, those with the most heads get them.
 pub fn open_zones(edit plan: Plan, groups: [List<Size>]) {
-  claim only_places(old plan, plan)
+  proved require every group in groups { is_one_planting(plan, group) }
+  claim only_places(old plan, plan) and mixes_nothing(old plan, plan)
+  claim every i, was in old plan.entries {
+    plan.entries[i] == was or any group in groups { group.has(i) }
+  }
 
   largest = groups.sorted_by(group => -group.size)
   chosen = largest.first_items(min(groups.size, plan.limits.valves - plan.zones().size))
@@ -148,7 +196,8 @@ pub fn open_zones(edit plan: Plan, groups: [List<Size>]) {
 
 // Tries the heads one at a time. Returns whether it placed any.
 fn fill_gaps(edit plan: Plan, indexes: [Size]) -> Bool {
-  claim only_places(old plan, plan)
+  claim only_places(old plan, plan) and leaves_others(old plan, plan, indexes)
+  claim mixes_nothing(old plan, plan)
   claim result or every index in indexes { is_settled(plan, plan.entries[index]) }
 
   var has_placed = false
@@ -170,19 +219,30 @@ pub spec fn is_settled(plan: Plan, entry: Entry) -> Bool {
 
 // Gives a zone to each of these heads that has none and fits somewhere. No other head moves.
 pub fn place(edit plan: Plan, indexes: [Size]) {
-  claim only_places(old plan, plan)
+  require every index in indexes { index < plan.entries.size }
+  claim only_places(old plan, plan) and leaves_others(old plan, plan, indexes)
+  claim mixes_nothing(old plan, plan)
   claim every index in indexes { is_settled(plan, plan.entries[index]) }
 
   var groups = List<List<Size>>()
-  for family in families(plan, indexes) { groups.append(pack_family(edit plan, family)) }
+  for family in families(plan, indexes) {
+    invariant only_places(old plan, plan) and leaves_others(old plan, plan, indexes)
+    invariant mixes_nothing(old plan, plan) and are_groups_of(plan, groups, indexes)
+
+    groups.append(pack_family(edit plan, family))
+  }
+
   open_zones(edit plan, groups)
 
   // Heads of the groups that got no valve may still fit in other zones.
-  while fill_gaps(edit plan, indexes) {}
+  while fill_gaps(edit plan, indexes) {
+    invariant only_places(old plan, plan) and leaves_others(old plan, plan, indexes)
+    invariant mixes_nothing(old plan, plan)
+  }
 }
 
 pub fn place_all(edit plan: Plan) {
-  claim only_places(old plan, plan)
+  claim only_places(old plan, plan) and mixes_nothing(old plan, plan)
   claim every entry in plan.entries { is_settled(plan, entry) }
 
   place(edit plan, List.filled_by(plan.entries.size, index => index))

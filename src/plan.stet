@@ -67,10 +67,21 @@ pub spec fn has_same_heads(before: Plan, after: Plan) -> Bool {
     and every i, was in before.entries { after.entries[i].head == was.head }
 }
 
-// Whether, besides that, each pinned head is still pinned to the same zone.
+// Whether, besides that, the same heads are pinned, each to the same zone.
 pub spec fn keeps_pins(before: Plan, after: Plan) -> Bool {
   has_same_heads(before, after) and every i, was in before.entries {
-    if was.is_pinned { after.entries[i] == was }
+    if was.is_pinned { after.entries[i] == was } else { not after.entries[i].is_pinned }
+  }
+}
+
+// Whether each zone with several plantings already watered all of them.
+pub spec fn mixes_nothing(before: Plan, after: Plan) -> Bool {
+  every a in after.entries {
+    every b in after.entries {
+      if a.zone is some(zone) and b.zone == zone and a.head.planting != b.head.planting {
+        before.waters(zone, a.head.planting)
+      }
+    }
   }
 }
 
@@ -147,6 +158,9 @@ pub fn Plan.free_valve(self) -> Zone? {
 
 // Returns the indexes of the entries that pass a test.
 pub fn Plan.indexes_where(self, is_wanted: fn(Entry) -> Bool) -> List<Size> {
+  claim every index in result { index < @entries.size and is_wanted(@entries[index]) }
+  claim every index, entry in @entries { result.has(index) or not is_wanted(entry) }
+
   var indexes = List<Size>()
   for index, entry in @entries {
     if is_wanted(entry) { indexes.push(index) }
@@ -181,6 +195,7 @@ pub fn Plan.matches_rate(self, zone: Zone, rate: Rate) -> Bool {
 
 // Returns what keeps one more head out of a zone, or none if it fits.
 pub fn Plan.misfit(self, head: Head, zone: Zone) -> Misfit? {
+  claim never panics
   claim (result is none) == fits(@limits, @entries, zone, head)
   claim match result {
     none => true

@@ -1,9 +1,10 @@
 // Groups every unpinned head afresh, since a plan that grew a change at a time may waste valves.
 import ./placing { only_places }
-import ./plan { Plan, Zone, keeps_pins }
+import ./plan { Plan, Zone, keeps_pins, mixes_nothing }
 
 fn pins_only(plan: Plan) -> Plan {
   claim result.limits == plan.limits and keeps_pins(plan, result)
+  claim every entry in result.entries { entry.is_pinned or entry.zone is none }
 
   var lifted = copy plan
   for index, entry in plan.entries {
@@ -24,7 +25,8 @@ fn former_valve(before: Plan, after: Plan, members: [Size]) -> Zone? {
 // Copies the zones of `fresh` into `after`, which has only the pins. A zone keeps the valve that
 // its heads had before where it can, so that few heads move.
 fn copy_zones(before: Plan, fresh: Plan, edit after: Plan) {
-  claim only_places(old after, after)
+  proved require only_places(after, fresh) and mixes_nothing(after, fresh)
+  claim only_places(old after, after) and mixes_nothing(old after, after)
 
   pinned_zones = after.zones()
   var without_valve = List<List<Size>>()
@@ -44,6 +46,7 @@ fn copy_zones(before: Plan, fresh: Plan, edit after: Plan) {
 // Returns a plan that places more heads, or as many on fewer valves, if it finds one.
 pub fn regroup(plan: Plan) -> Plan? {
   claim if result is some(after) { after.limits == plan.limits and keeps_pins(plan, after) }
+  claim if result is some(after) { mixes_nothing(plan, after) }
   claim if result is some(after) { after.unplaced_count() <= plan.unplaced_count() }
 
   var after = pins_only(plan), fresh = pins_only(plan)
