@@ -1,8 +1,12 @@
 // The designer's changes. Each returns a new plan, so that it can be shown and confirmed before it
 // replaces the old one.
+part proofs/changes
+
 import ./limits { Limits }
 import ./placing
-import ./plan { Entry, Misfit, Plan, Zone, has_same_heads, keeps_pins }
+import ./plan {
+  Entry, Head, Misfit, Plan, Zone, fits, has_same_heads, keeps_pins, mixes_nothing, total_flow,
+}
 
 pub type Refusal =
   | is_pinned(name: Text)
@@ -12,24 +16,99 @@ pub type Refusal =
   | whole_zone(zone: Zone)
   | no_free_valve
 
-// Puts each head that has lost its zone back there if it fits, and then finds zones for the rest.
-fn restore(before: Plan, edit after: Plan) {
+// The entries of `after`, with a zone only for the heads that come ahead of the one at `index`:
+// those that were pinned or picked, and earlier ones that stayed where they were.
+pub spec fn ahead_of(index: Int, before: Plan, after: Plan, picked: [Size]) -> [Entry] {
   require after.entries.size == before.entries.size
+
+  range_list(0, before.entries.size).map(i => {
+    (was, now) = (before.entries[i], after.entries[i])
+    is_ahead = was.is_pinned or picked.has(i) or (i < index and now.zone == was.zone)
+    if is_ahead { now } else { Entry { head: now.head } }
+  })
+}
+
+// Whether each head that wasn't picked is where it was, unless it no longer fits there with the
+// heads that come ahead of it. It then has another zone, or a reason why not.
+pub spec fn moves_only_misfits(before: Plan, after: Plan, picked: [Size]) -> Bool {
+  has_same_heads(before, after) and every i, was in before.entries {
+    if not picked.has(i) and after.entries[i].zone != was.zone {
+      was.zone is some(zone)
+        and not fits(after.limits, ahead_of(i, before, after, picked), zone, was.head)
+        and placing.is_settled(after, after.entries[i])
+    }
+  }
+}
+
+// Whether each zone with several plantings already watered each of them, or got it from a picked
+// head.
+pub spec fn mixes_only_picked(before: Plan, after: Plan, picked: [Size]) -> Bool {
+  every a in after.entries {
+    every b in after.entries {
+      if a.zone is some(zone) and b.zone == zone and a.head.planting != b.head.planting {
+        before.waters(zone, a.head.planting) or any i, moved in after.entries {
+          picked.has(i) and moved.zone == zone and moved.head.planting == a.head.planting
+        }
+      }
+    }
+  }
+}
+
+// Puts each head that has lost its zone back there if it fits, and then finds zones for the rest.
+fn restore(before: Plan, edit after: Plan, picked: [Size]) {
+  require after.entries.size == before.entries.size
+  proved require is_cleared(before, after, picked)
   claim placing.only_places(old after, after)
+  claim moves_only_misfits(before, after, picked) and mixes_only_picked(before, after, picked)
 
   var displaced = List<Size>()
   for index, was in before.entries {
+    invariant placing.only_places(old after, after)
+    invariant every i in 0..before.entries.size {
+      after.entries[i].zone == (old after).entries[i].zone
+        or (i < index and after.entries[i].zone == before.entries[i].zone)
+    }
+
+    invariant every i in displaced { i < index and before.entries[i].zone is not none }
+    invariant every i in 0..index {
+      if not picked.has(i) and after.entries[i].zone != before.entries[i].zone { displaced.has(i) }
+    }
+
+    invariant every i in displaced { is_crowded_out(i, before, after, picked) }
+
+    spec earlier = after
     if was.zone is some(zone) and after.entries[index].zone is none {
-      if after.put(index, zone) is not none { displaced.push(index) }
+      if after.put(index, zone) is not none {
+        proof crowding_grows(
+          after.limits,
+          after.entries,
+          ahead_of(index, before, after, picked),
+          zone,
+          was.head,
+        )
+        displaced.push(index)
+      } else {
+        prove every i in displaced { is_crowded_out(i, before, after, picked) } by {
+          stays_crowded_out(i, before, earlier, after, picked)
+        }
+      }
     }
   }
 
+  spec restored = after
   placing.place(edit after, displaced)
+  prove every i in displaced { is_crowded_out(i, before, after, picked) } by {
+    stays_crowded_out(i, before, restored, after, picked)
+  }
 }
 
 // Heads stay where they are as far as the new limits allow, with pinned heads first.
 pub fn with_limits(plan: Plan, limits: Limits) -> Plan {
   claim if succeeds { result.limits == limits and keeps_pins(plan, result) }
+  claim if succeeds {
+    moves_only_misfits(plan, result, []) and mixes_nothing(plan, result)
+  }
+
   claim if fails { plan.entries.any(entry => entry.is_pinned) }
 
   var after = Plan(limits)
@@ -49,7 +128,7 @@ pub fn with_limits(plan: Plan, limits: Limits) -> Plan {
     }
   }
 
-  restore(plan, edit after)
+  restore(plan, edit after, [])
   after
 }
 
@@ -61,12 +140,37 @@ pub fn move(plan: Plan, picked: [Size], zone: Zone) -> Plan {
     every index in picked { result.entries[index].zone == zone }
   }
 
+  claim if succeeds {
+    moves_only_misfits(plan, result, picked) and mixes_only_picked(plan, result, picked)
+  }
+
+  // Whatever happens in that zone, no head is taken from another.
+  claim if succeeds {
+    every i, was in plan.entries {
+      picked.has(i) or was.zone == zone or result.entries[i] == was
+    }
+  }
+
   var after = copy plan
   for index, entry in plan.entries {
+    invariant after.limits == plan.limits and after.entries.size == plan.entries.size
+    invariant every i, was in plan.entries {
+      is_lifted = i < index and not was.is_pinned and (was.zone == zone or picked.has(i))
+      after.entries[i] == if is_lifted { Entry { head: was.head } } else { was }
+    }
+
     if not entry.is_pinned and (entry.zone == zone or picked.has(index)) { after.lift(index) }
   }
 
-  for index in picked {
+  spec lifted = after
+  for at, index in picked {
+    invariant placing.only_places(lifted, after) and placing.leaves_others(lifted, after, picked)
+    invariant every i in picked {
+      after.entries[i] == lifted.entries[i] or after.entries[i].zone == zone
+    }
+
+    invariant every i in picked[..at] { after.entries[i].zone == zone }
+
     entry = after.entries[index]
     if entry.zone == zone { continue }
     if entry.is_pinned { fail Refusal.is_pinned(entry.head.name) }
@@ -75,7 +179,7 @@ pub fn move(plan: Plan, picked: [Size], zone: Zone) -> Plan {
     }
   }
 
-  restore(plan, edit after)
+  restore(plan, edit after, picked)
   after
 }
 
@@ -109,18 +213,42 @@ pub fn pin(plan: Plan, picked: [Size], zone: Zone) -> Plan {
       if picked.has(i) {
         result.entries[i].is_pinned and result.entries[i].zone == zone
       } else {
-        not was.is_pinned or result.entries[i] == was
+        result.entries[i].is_pinned == was.is_pinned
+          and (not was.is_pinned or result.entries[i] == was)
       }
     }
   }
 
-  with_pins(move(unpin(plan, picked), picked, zone), picked, true)
+  claim if succeeds {
+    moves_only_misfits(plan, result, picked) and mixes_only_picked(plan, result, picked)
+  }
+
+  loose = unpin(plan, picked)
+  moved = move(loose, picked, zone)
+  pinned = with_pins(moved, picked, true)
+  proof pins_move_nothing(plan, loose, moved, pinned, picked)
+  pinned
+}
+
+// Whether the picked heads went together from the zone to a valve that was free, the zone still has
+// a head, and no other head moved.
+pub spec fn is_split(before: Plan, after: Plan, picked: [Size], zone: Zone) -> Bool {
+  has_same_heads(before, after) and after.is_in_use(zone) and any valve: Zone {
+    not before.is_in_use(valve) and every i, was in before.entries {
+      if picked.has(i) {
+        was.zone == zone and after.entries[i].zone == valve
+      } else {
+        after.entries[i] == was
+      }
+    }
+  }
 }
 
 // Gives some of a zone's heads a valve of their own.
 pub fn split(plan: Plan, picked: [Size], zone: Zone) -> Plan {
   require every index in picked { index < plan.entries.size }
   claim if succeeds { result.limits == plan.limits and keeps_pins(plan, result) }
+  claim if succeeds { is_split(plan, result, picked, zone) }
 
   for index in picked {
     entry = plan.entries[index]

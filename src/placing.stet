@@ -11,7 +11,7 @@ spec fn has_no_free_valve(plan: Plan) -> Bool {
 }
 
 // Whether the zone waters the head's planting, at rates that match the head's.
-spec fn is_match(plan: Plan, zone: Zone, head: Head) -> Bool {
+pub spec fn is_match(plan: Plan, zone: Zone, head: Head) -> Bool {
   plan.waters(zone, head.planting) and has_matching_rates(plan.limits, plan.entries, zone, head)
 }
 

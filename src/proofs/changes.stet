@@ -1,0 +1,120 @@
+part of changes
+
+// Whether heads have been lifted out of some zones, which now hold only pinned and picked heads.
+spec fn is_cleared(before: Plan, after: Plan, picked: [Size]) -> Bool {
+  has_same_heads(before, after) and every i, was in before.entries {
+    if after.entries[i].zone is not none {
+      picked.has(i) or after.entries[i].zone == was.zone
+    } else {
+      not picked.has(i) and every j, other in after.entries {
+        if was.zone is not none and other.zone == was.zone {
+          picked.has(j) or before.entries[j].is_pinned
+        }
+      }
+    }
+  }
+}
+
+spec fn is_crowded_out(index: Int, before: Plan, after: Plan, picked: [Size]) -> Bool {
+  after.entries.size == before.entries.size
+    and before.entries.get(index) is some(was)
+    and was.zone is some(zone)
+    and not fits(after.limits, ahead_of(index, before, after, picked), zone, was.head)
+}
+
+// Whether each head that `part` has in the zone is there in `whole` too.
+spec fn is_part(some_of: [Entry], whole: [Entry], zone: Zone) -> Bool {
+  some_of.size == whole.size and every i, entry in some_of {
+    if entry.zone == zone { whole[i].zone == zone and whole[i].head == entry.head }
+  }
+}
+
+proof fn flow_grows(fewer: [Entry], more: [Entry], zone: Zone) {
+  require is_part(fewer, more, zone)
+  claim total_flow(fewer, zone) <= total_flow(more, zone)
+
+  if fewer.size > 0 {
+    flow_grows(fewer[..fewer.size - 1], more[..more.size - 1], zone)
+  }
+}
+
+// A head that doesn't fit with some heads doesn't fit with more.
+proof fn crowding_grows(limits: Limits, fewer: [Entry], more: [Entry], zone: Zone, head: Head) {
+  require is_part(fewer, more, zone) and not fits(limits, fewer, zone, head)
+  claim not fits(limits, more, zone, head)
+
+  flow_grows(fewer, more, zone)
+}
+
+proof fn stays_crowded_out(index: Int, before: Plan, earlier: Plan, later: Plan, picked: [Size]) {
+  require is_crowded_out(index, before, earlier, picked) and placing.only_places(earlier, later)
+  claim is_crowded_out(index, before, later, picked)
+
+  was = before.entries[index]
+  if was.zone is some(zone) {
+    crowding_grows(
+      later.limits,
+      ahead_of(index, before, earlier, picked),
+      ahead_of(index, before, later, picked),
+      zone,
+      was.head,
+    )
+  }
+}
+
+// Whether the plans differ only in the pins of the picked heads.
+spec fn only_repins(before: Plan, after: Plan, picked: [Size]) -> Bool {
+  after.limits == before.limits
+    and has_same_heads(before, after)
+    and every i, was in before.entries {
+      after.entries[i].zone == was.zone and (picked.has(i) or after.entries[i] == was)
+    }
+}
+
+proof fn stays_true(reason: placing.Reason, before: Plan, after: Plan, picked: [Size], head: Head) {
+  require only_repins(before, after, picked) and placing.is_true(reason, before, head)
+  claim placing.is_true(reason, after, head)
+
+  prove every zone: Zone { after.is_in_use(zone) == before.is_in_use(zone) }
+  prove every zone: Zone {
+    placing.is_match(after, zone, head) == placing.is_match(before, zone, head)
+  }
+
+  prove every zone: Zone {
+    after.waters(zone, head.planting) == before.waters(zone, head.planting)
+  }
+
+  prove every zone: Zone {
+    total_flow(before.entries, zone) <= total_flow(after.entries, zone)
+  } by {
+    flow_grows(before.entries, after.entries, zone)
+  }
+}
+
+proof fn pins_move_nothing(before: Plan, loose: Plan, moved: Plan, after: Plan, picked: [Size]) {
+  require only_repins(before, loose, picked) and only_repins(moved, after, picked)
+  require moves_only_misfits(loose, moved, picked)
+  claim moves_only_misfits(before, after, picked)
+
+  prove every i, was in before.entries {
+    if is_crowded_out(i, loose, moved, picked) { is_crowded_out(i, before, after, picked) }
+  } by {
+    if was.zone is some(zone) {
+      crowding_grows(
+        after.limits,
+        ahead_of(i, loose, moved, picked),
+        ahead_of(i, before, after, picked),
+        zone,
+        was.head,
+      )
+    }
+  }
+
+  prove every entry in moved.entries {
+    every reason: placing.Reason {
+      if placing.is_true(reason, moved, entry.head) { placing.is_true(reason, after, entry.head) }
+    }
+  } by {
+    stays_true(reason, moved, after, picked, entry.head)
+  }
+}
