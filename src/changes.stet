@@ -111,6 +111,18 @@ pub fn with_limits(plan: Plan, limits: Limits) -> Plan {
 
   claim if fails { plan.entries.any(entry => entry.is_pinned) }
 
+  // It's refused only if no plan with these limits could keep the pins.
+  claim every other: Plan {
+    if other.limits == limits and keeps_pins(plan, other) { succeeds }
+  }
+
+  // Limits that the plan already meets move nothing.
+  claim every other: Plan {
+    if other.limits == limits and other.entries == plan.entries {
+      succeeds and result.entries == plan.entries
+    }
+  }
+
   var after = Plan(limits)
   for index, entry in plan.entries {
     invariant after.limits == limits and after.entries.size == index
@@ -121,6 +133,7 @@ pub fn with_limits(plan: Plan, limits: Limits) -> Plan {
     after.add(entry.head)
     if entry.is_pinned and entry.zone is some(zone) {
       if after.put(index, zone) is some(misfit) {
+        proof no_plan_has(after, index, zone)
         fail Refusal.pin_would_break(entry.head.name, zone, misfit)
       }
 
@@ -129,19 +142,37 @@ pub fn with_limits(plan: Plan, limits: Limits) -> Plan {
   }
 
   restore(plan, edit after, [])
+  proof met_limits_move_nothing(plan, after)
   after
+}
+
+pub spec fn are_in(plan: Plan, picked: [Size], zone: Zone) -> Bool {
+  every index in picked {
+    index < plan.entries.size and plan.entries[index].zone == zone
+  }
+}
+
+// Whether `other` has the same heads and limits, and the pinned heads in their zones, apart from
+// those that are let off.
+pub spec fn is_alternative(plan: Plan, other: Plan, let_off: [Size]) -> Bool {
+  other.limits == plan.limits and has_same_heads(plan, other) and every i, was in plan.entries {
+    if was.is_pinned and not let_off.has(i) { other.entries[i].zone == was.zone }
+  }
 }
 
 // The picked heads go to the zone, and push out any unpinned heads that they don't fit with.
 pub fn move(plan: Plan, picked: [Size], zone: Zone) -> Plan {
   require every index in picked { index < plan.entries.size }
   claim if succeeds { result.limits == plan.limits and keeps_pins(plan, result) }
-  claim if succeeds {
-    every index in picked { result.entries[index].zone == zone }
-  }
+  claim if succeeds { are_in(result, picked, zone) }
 
   claim if succeeds {
     moves_only_misfits(plan, result, picked) and mixes_only_picked(plan, result, picked)
+  }
+
+  // It's refused only if no plan could have those heads in that zone, and keep the pins.
+  claim every other: Plan {
+    if is_alternative(plan, other, []) and are_in(other, picked, zone) { succeeds }
   }
 
   // Whatever happens in that zone, no head is taken from another.
@@ -175,6 +206,7 @@ pub fn move(plan: Plan, picked: [Size], zone: Zone) -> Plan {
     if entry.zone == zone { continue }
     if entry.is_pinned { fail Refusal.is_pinned(entry.head.name) }
     if after.put(index, zone) is some(misfit) {
+      proof no_plan_has(after, index, zone)
       fail Refusal.does_not_fit(entry.head.name, zone, misfit)
     }
   }
@@ -221,6 +253,10 @@ pub fn pin(plan: Plan, picked: [Size], zone: Zone) -> Plan {
 
   claim if succeeds {
     moves_only_misfits(plan, result, picked) and mixes_only_picked(plan, result, picked)
+  }
+
+  claim every other: Plan {
+    if is_alternative(plan, other, picked) and are_in(other, picked, zone) { succeeds }
   }
 
   loose = unpin(plan, picked)

@@ -22,19 +22,20 @@ spec fn is_crowded_out(index: Int, before: Plan, after: Plan, picked: [Size]) ->
     and not fits(after.limits, ahead_of(index, before, after, picked), zone, was.head)
 }
 
-// Whether each head that `part` has in the zone is there in `whole` too.
-spec fn is_part(some_of: [Entry], whole: [Entry], zone: Zone) -> Bool {
-  some_of.size == whole.size and every i, entry in some_of {
-    if entry.zone == zone { whole[i].zone == zone and whole[i].head == entry.head }
+// Whether each head that `fewer` has in the zone is there in `more` too.
+spec fn is_part(fewer: [Entry], more: [Entry], zone: Zone) -> Bool {
+  fewer.size <= more.size and every i, entry in fewer {
+    if entry.zone == zone { more[i].zone == zone and more[i].head == entry.head }
   }
 }
 
 proof fn flow_grows(fewer: [Entry], more: [Entry], zone: Zone) {
   require is_part(fewer, more, zone)
   claim total_flow(fewer, zone) <= total_flow(more, zone)
+  decreases more.size
 
-  if fewer.size > 0 {
-    flow_grows(fewer[..fewer.size - 1], more[..more.size - 1], zone)
+  if more.size > 0 {
+    flow_grows(fewer[..min(fewer.size, more.size - 1)], more[..more.size - 1], zone)
   }
 }
 
@@ -116,5 +117,44 @@ proof fn pins_move_nothing(before: Plan, loose: Plan, moved: Plan, after: Plan, 
     }
   } by {
     stays_true(reason, moved, after, picked, entry.head)
+  }
+}
+
+// A head fits in its zone with any of the others that are there.
+proof fn fits_with_fewer(whole: Plan, fewer: [Entry], index: Size, zone: Zone) {
+  require is_part(fewer, whole.entries, zone) and index < fewer.size
+  require fewer[index].zone is none and whole.entries[index].zone == zone
+  claim fits(whole.limits, fewer, zone, whole.entries[index].head)
+
+  flow_grows(fewer.with_item_at(index, whole.entries[index]), whole.entries, zone)
+}
+
+// If a head doesn't fit in a zone, no plan has it there along with the heads that are there now.
+proof fn no_plan_has(plan: Plan, index: Size, zone: Zone) {
+  require index < plan.entries.size and plan.entries[index].zone is none
+  require not fits(plan.limits, plan.entries, zone, plan.entries[index].head)
+  claim every other: Plan {
+    if other.limits == plan.limits
+        and is_part(plan.entries, other.entries, zone)
+        and other.entries[index].head == plan.entries[index].head {
+      other.entries[index].zone != zone
+    }
+  } by {
+    if other.entries[index].zone == zone { fits_with_fewer(other, plan.entries, index, zone) }
+  }
+}
+
+proof fn met_limits_move_nothing(before: Plan, after: Plan) {
+  require keeps_pins(before, after) and moves_only_misfits(before, after, [])
+  claim every other: Plan {
+    if other.limits == after.limits and other.entries == before.entries {
+      after.entries == before.entries
+    }
+  } by {
+    prove every i, was in before.entries { after.entries[i] == was } by {
+      if was.zone is some(zone) and not was.is_pinned {
+        fits_with_fewer(other, ahead_of(i, before, after, []), i, zone)
+      }
+    }
   }
 }
