@@ -4,7 +4,7 @@ import ./commands { Mistake }
 import ./dialog { Dialog }
 import ./limits { Limits }
 import ./placing
-import ./plan { Entry, Head, Plan, has_same_heads }
+import ./plan { Entry, Head, Plan, keeps_other_pins }
 import ./report
 import ./splits { splits_nothing }
 
@@ -78,10 +78,11 @@ pub fn Design.place_all(edit self) {
 
 // Replaces the plan and says which heads moved, unless that splits a zone and the designer says no.
 pub fn Design.adopt(edit self, proposed: Plan, picked: [Size], edit dialog: Dialog) -> Bool {
-  proved require has_same_heads(@plan, proposed)
+  proved require keeps_other_pins(@plan, proposed, picked)
   claim @plan == if succeeds and result { proposed } else { old @plan }
-  claim if succeeds and result and not splits_nothing(old @plan, proposed, picked) {
-    Dialog.confirm returned true
+  claim Dialog.confirm.calls.size <= 1
+  claim if succeeds and not splits_nothing(old @plan, proposed, picked) {
+    if result { Dialog.confirm returned true } else { Dialog.confirm returned false }
   }
 
   claim if splits_nothing(old @plan, proposed, picked) { succeeds and result }

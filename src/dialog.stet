@@ -33,6 +33,11 @@ pub fn Dialog.read_line(edit self) -> Text? {
 
 // Enter by itself, and Ctrl-C, both mean no.
 pub fn Dialog.confirm(edit self, question: Str) -> Bool {
+  claim before prompt.confirm(_, if_enter) { if_enter == false }
+  claim if succeeds and result {
+    prompt.confirm returned true or Dialog.confirm_by_line returned true
+  }
+
   if not @is_typed { return @confirm_by_line(question) }
 
   terminal.prompt(screen => with screen_io.ScreenIo = screen {
@@ -43,6 +48,10 @@ pub fn Dialog.confirm(edit self, question: Str) -> Bool {
 }
 
 fn Dialog.confirm_by_line(edit self, question: Str) -> Bool {
+  claim if succeeds and result {
+    last Dialog.read_line returned some(line) and line.trim().lower_ascii() is "yes" | "y"
+  }
+
   Console.print("{question} (yes or no)")
   answer = @read_line() else fail Mistake { message: "the input ended before a yes or no" }
   match answer.trim().lower_ascii() {

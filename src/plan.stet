@@ -74,6 +74,14 @@ pub spec fn keeps_pins(before: Plan, after: Plan) -> Bool {
   }
 }
 
+// Whether that's so of every head but the picked ones.
+pub spec fn keeps_other_pins(before: Plan, after: Plan, picked: [Size]) -> Bool {
+  has_same_heads(before, after) and every i, was in before.entries {
+    picked.has(i)
+      or if was.is_pinned { after.entries[i] == was } else { not after.entries[i].is_pinned }
+  }
+}
+
 // Whether each zone with several plantings already watered all of them.
 pub spec fn mixes_nothing(before: Plan, after: Plan) -> Bool {
   every a in after.entries {

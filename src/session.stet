@@ -7,6 +7,7 @@ import ./limits { Limits }
 import ./plan { Entry, Zone }
 import ./regrouping
 import ./report
+import ./splits { splits_nothing }
 import ./watering { Depth, Depths }
 
 pub type Session { design: Design, depths: Depths, pub dialog: Dialog }
@@ -17,8 +18,49 @@ pub fn Session.new() -> Session {
   Session { design: Design.new(), depths: Depths {}, dialog: Dialog.new() }
 }
 
+spec fn is_unchanged(before: Session, after: Session) -> Bool {
+  after.design.plan == before.design.plan and identical(after.depths, before.depths)
+}
+
+spec fn was_picked(index: Int) -> Bool {
+  any Session.pick returned picked { picked.has(index) }
+}
+
 // Reads a line and does what it says. Returns false when it's time to stop.
 pub fn Session.step(edit self) -> Bool {
+  claim before commands.parse(text) { last Dialog.read_line returned some(line) and line == text }
+  claim before Session.run(_, command) {
+    last commands.parse returned some(parsed) and parsed == command
+  }
+
+  claim Session.run.calls.size <= 1
+
+  // A refused line changes nothing.
+  claim if fails { is_unchanged(old self, self) }
+
+  // No head is lost or altered, unless it was picked for removal.
+  claim every i, was in old @design.plan.entries {
+    (any now in @design.plan.entries { now.head == was.head })
+      or (was_picked(i) and any commands.parse returned some(command) { command is :remove(_) })
+  }
+
+  // A pinned head stays pinned to its zone, unless it was picked to be unpinned, pinned or removed.
+  claim every i, was in old @design.plan.entries {
+    not was.is_pinned
+      or @design.plan.entries.has(was)
+      or (was_picked(i) and any commands.parse returned some(command) {
+        command is :unpin(_) | :pin(_, _) | :remove(_)
+      })
+  }
+
+  // No zone is split without a yes.
+  claim Dialog.confirm returned true
+    or (every was in old @design.plan.entries { was.zone is none or @design.plan.entries.has(was) })
+    or any Session.pick returned picked {
+      splits_nothing(old @design.plan, @design.plan, picked)
+        or @design.plan.entries == design.unpicked(old @design.plan.entries, picked, 0)
+    }
+
   line = @dialog.read_line() else return false
   command = commands.parse(line) else return true
   {
@@ -97,6 +139,25 @@ fn Session.pick(
   action: Str,
   is_offered: fn(Entry) -> Bool,
 ) -> List<Size> {
+  claim is_unchanged(old self, self)
+  claim if succeeds {
+    every index in result { index < @design.plan.entries.size }
+  }
+
+  claim if succeeds and not names.is_empty() {
+    result.size == names.size
+      and every at, name in names { design.is_named(@design.plan.entries[result[at]].head, name) }
+  }
+
+  // Each head that's picked from a list is the one that the chosen line describes.
+  claim if succeeds and names.is_empty() {
+    any Dialog.choose(_, _, choices) returned chosen {
+      result.size == chosen.size and every at, choice in chosen {
+        choices.get(choice) == report.describe_choice(@design.plan.entries[result[at]])
+      }
+    }
+  }
+
   if not names.is_empty() {
     return names.map(name => @design.find(name)
       else fail Mistake { message: "there's no head named {name}" })
