@@ -5,7 +5,8 @@ part proofs/changes
 import ./limits { Limits }
 import ./placing
 import ./plan {
-  Entry, Head, Misfit, Plan, Zone, fits, has_same_heads, keeps_pins, mixes_nothing, total_flow,
+  Entry, Head, Misfit, Plan, Zone, fits, has_same_heads, keeps_other_pins, keeps_pins,
+  mixes_nothing, total_flow,
 }
 
 pub type Refusal =
@@ -102,13 +103,16 @@ fn restore(before: Plan, edit after: Plan, picked: [Size]) {
   }
 }
 
+pub spec fn has_new_limits(before: Plan, after: Plan, limits: Limits) -> Bool {
+  after.limits == limits
+    and keeps_pins(before, after)
+    and moves_only_misfits(before, after, [])
+    and mixes_nothing(before, after)
+}
+
 // Heads stay where they are as far as the new limits allow, with pinned heads first.
 pub fn with_limits(plan: Plan, limits: Limits) -> Plan {
-  claim if succeeds { result.limits == limits and keeps_pins(plan, result) }
-  claim if succeeds {
-    moves_only_misfits(plan, result, []) and mixes_nothing(plan, result)
-  }
-
+  claim if succeeds { has_new_limits(plan, result, limits) }
   claim if fails { plan.entries.any(entry => entry.is_pinned) }
 
   // It's refused only if no plan with these limits could keep the pins.
@@ -160,14 +164,19 @@ pub spec fn is_alternative(plan: Plan, other: Plan, let_off: [Size]) -> Bool {
   }
 }
 
+// Whether the picked heads are in the zone, and have disturbed no more than they had to.
+pub spec fn is_move(before: Plan, after: Plan, picked: [Size], zone: Zone) -> Bool {
+  after.limits == before.limits
+    and are_in(after, picked, zone)
+    and moves_only_misfits(before, after, picked)
+    and mixes_only_picked(before, after, picked)
+}
+
 // The picked heads go to the zone, and push out any unpinned heads that they don't fit with.
 pub fn move(plan: Plan, picked: [Size], zone: Zone) -> Plan {
   require every index in picked { index < plan.entries.size }
-  claim if succeeds { result.limits == plan.limits and keeps_pins(plan, result) }
-  claim if succeeds { are_in(result, picked, zone) }
-
   claim if succeeds {
-    moves_only_misfits(plan, result, picked) and mixes_only_picked(plan, result, picked)
+    is_move(plan, result, picked, zone) and keeps_pins(plan, result)
   }
 
   // It's refused only if no plan could have those heads in that zone, and keep the pins.
@@ -215,13 +224,22 @@ pub fn move(plan: Plan, picked: [Size], zone: Zone) -> Plan {
   after
 }
 
+// Whether the picked heads have this pin, and every other head's is as it was.
+pub spec fn sets_pins(before: Plan, after: Plan, picked: [Size], is_pinned: Bool) -> Bool {
+  keeps_other_pins(before, after, picked) and every i, now in after.entries {
+    if picked.has(i) { now.is_pinned == is_pinned }
+  }
+}
+
+pub spec fn moves_nothing(before: Plan, after: Plan) -> Bool {
+  after.limits == before.limits
+    and has_same_heads(before, after)
+    and every i, was in before.entries { after.entries[i].zone == was.zone }
+}
+
 // Sets the pins of the picked heads, and changes nothing else.
 fn with_pins(plan: Plan, picked: [Size], is_pinned: Bool) -> Plan {
-  claim result.limits == plan.limits and has_same_heads(plan, result)
-  claim every i, was in plan.entries {
-    result.entries[i].zone == was.zone
-      and result.entries[i].is_pinned == if picked.has(i) { is_pinned } else { was.is_pinned }
-  }
+  claim sets_pins(plan, result, picked, is_pinned) and moves_nothing(plan, result)
 
   var after = copy plan
   for index in 0..plan.entries.size {
@@ -237,22 +255,7 @@ pub fn unpin(plan: Plan, picked: [Size]) -> Plan { with_pins(plan, picked, false
 pub fn pin(plan: Plan, picked: [Size], zone: Zone) -> Plan {
   require every index in picked { index < plan.entries.size }
   claim if succeeds {
-    result.limits == plan.limits and has_same_heads(plan, result)
-  }
-
-  claim if succeeds {
-    every i, was in plan.entries {
-      if picked.has(i) {
-        result.entries[i].is_pinned and result.entries[i].zone == zone
-      } else {
-        result.entries[i].is_pinned == was.is_pinned
-          and (not was.is_pinned or result.entries[i] == was)
-      }
-    }
-  }
-
-  claim if succeeds {
-    moves_only_misfits(plan, result, picked) and mixes_only_picked(plan, result, picked)
+    is_move(plan, result, picked, zone) and sets_pins(plan, result, picked, true)
   }
 
   claim every other: Plan {

@@ -4,7 +4,7 @@ import ./commands { Mistake }
 import ./dialog { Dialog }
 import ./limits { Limits }
 import ./placing
-import ./plan { Entry, Head, Plan, keeps_other_pins }
+import ./plan { Entry, Head, Plan, keeps_other_pins, mixes_nothing }
 import ./report
 import ./splits { splits_nothing }
 
@@ -70,7 +70,7 @@ pub fn Design.remove(edit self, picked: [Size]) {
 }
 
 pub fn Design.place_all(edit self) {
-  claim placing.only_places(old @plan, @plan)
+  claim placing.only_places(old @plan, @plan) and mixes_nothing(old @plan, @plan)
   claim every entry in @plan.entries { placing.is_settled(@plan, entry) }
 
   placing.place_all(edit @plan)

@@ -4,7 +4,8 @@ import ./commands { Command, Mistake }
 import ./design { Design }
 import ./dialog { Dialog }
 import ./limits { Limits }
-import ./plan { Entry, Zone }
+import ./placing
+import ./plan { Entry, Plan, Zone, keeps_pins, mixes_nothing }
 import ./regrouping
 import ./report
 import ./splits { splits_nothing }
@@ -26,6 +27,32 @@ spec fn was_picked(index: Int) -> Bool {
   any Session.pick returned picked { picked.has(index) }
 }
 
+// No head is lost or altered, unless it was picked for removal.
+spec fn loses_no_head(command: Command, before: Plan, after: Plan) -> Bool {
+  every i, was in before.entries {
+    (any now in after.entries { now.head == was.head }) or (command is :remove(_) and was_picked(i))
+  }
+}
+
+// A pinned head stays pinned to its zone, unless it was picked to be unpinned, pinned or removed.
+spec fn holds_pins(command: Command, before: Plan, after: Plan) -> Bool {
+  every i, was in before.entries {
+    if was.is_pinned and not after.entries.has(was) {
+      command is :unpin(_) | :pin(_, _) | :remove(_) and was_picked(i)
+    }
+  }
+}
+
+// Without a yes, every zone keeps its heads, apart from picked ones that are removed or just moved.
+spec fn asks_before_splitting(before: Plan, after: Plan) -> Bool {
+  Dialog.confirm returned true
+    or (every was in before.entries { was.zone is none or after.entries.has(was) })
+    or any Session.pick returned picked {
+      splits_nothing(before, after, picked)
+        or after.entries == design.unpicked(before.entries, picked, 0)
+    }
+}
+
 // Reads a line and does what it says. Returns false when it's time to stop.
 pub fn Session.step(edit self) -> Bool {
   claim before commands.parse(text) { last Dialog.read_line returned some(line) and line == text }
@@ -38,28 +65,12 @@ pub fn Session.step(edit self) -> Bool {
   // A refused line changes nothing.
   claim if fails { is_unchanged(old self, self) }
 
-  // No head is lost or altered, unless it was picked for removal.
-  claim every i, was in old @design.plan.entries {
-    (any now in @design.plan.entries { now.head == was.head })
-      or (was_picked(i) and any commands.parse returned some(command) { command is :remove(_) })
+  // Whatever a line does, it keeps the rules on heads, pins and splits.
+  claim is_unchanged(old self, self) or any commands.parse returned some(command) {
+    loses_no_head(command, old @design.plan, @design.plan)
+      and holds_pins(command, old @design.plan, @design.plan)
+      and asks_before_splitting(old @design.plan, @design.plan)
   }
-
-  // A pinned head stays pinned to its zone, unless it was picked to be unpinned, pinned or removed.
-  claim every i, was in old @design.plan.entries {
-    not was.is_pinned
-      or @design.plan.entries.has(was)
-      or (was_picked(i) and any commands.parse returned some(command) {
-        command is :unpin(_) | :pin(_, _) | :remove(_)
-      })
-  }
-
-  // No zone is split without a yes.
-  claim Dialog.confirm returned true
-    or (every was in old @design.plan.entries { was.zone is none or @design.plan.entries.has(was) })
-    or any Session.pick returned picked {
-      splits_nothing(old @design.plan, @design.plan, picked)
-        or @design.plan.entries == design.unpicked(old @design.plan.entries, picked, 0)
-    }
 
   line = @dialog.read_line() else return false
   command = commands.parse(line) else return true
@@ -72,7 +83,72 @@ pub fn Session.step(edit self) -> Bool {
   command is not :quit
 }
 
+spec fn names_in(command: Command) -> [Text]? {
+  match command {
+    :remove(names) | :unpin(names) | :move(names, _) | :pin(names, _) | :split(names, _) => names
+    else => none
+  }
+}
+
+// What each command does to the plan.
+spec fn is_done(command: Command, before: Plan, after: Plan, picked: [Size]) -> Bool {
+  limits = before.limits
+  match command {
+    :set_supply(supply) => changes.has_new_limits(before, after, Limits { ..limits, supply })
+    :set_valves(valves) => changes.has_new_limits(before, after, Limits { ..limits, valves })
+    :set_tolerance(tolerance) =>
+      changes.has_new_limits(before, after, Limits { ..limits, tolerance })
+    :add_head(head) => after.limits == limits and after.entries == before.entries + [Entry { head }]
+    :remove(_) =>
+      after.limits == limits and after.entries == design.unpicked(before.entries, picked, 0)
+    :show_plan => placing.only_places(before, after) and mixes_nothing(before, after)
+    :regroup =>
+      after.limits == limits and keeps_pins(before, after) and mixes_nothing(before, after)
+    :move(_, zone) => changes.is_move(before, after, picked, zone) and keeps_pins(before, after)
+    :pin(_, zone) => changes.is_move(before, after, picked, zone)
+      and changes.sets_pins(before, after, picked, true)
+    :unpin(_) =>
+      changes.moves_nothing(before, after) and changes.sets_pins(before, after, picked, false)
+    :split(_, zone) => after.limits == limits
+      and keeps_pins(before, after)
+      and changes.is_split(before, after, picked, zone)
+    :set_depth(_, _) | :help | :quit => after == before
+  }
+}
+
+// The depth that a planting has after a command.
+spec fn depth_after(command: Command, before: Depths, planting: Text) -> Depth {
+  match command {
+    :set_depth(depth, some(name)) if name == planting => depth
+    :set_depth(depth, none) if not before.by_planting.has(planting) => depth
+    else => before.of(planting)
+  }
+}
+
 fn Session.run(edit self, command: Command) {
+  claim if fails or Dialog.confirm returned false {
+    is_unchanged(old self, self)
+  } else if names_in(command) is none {
+    is_done(command, old @design.plan, @design.plan, [])
+  } else {
+    any Session.pick returned picked { is_done(command, old @design.plan, @design.plan, picked) }
+  }
+
+  claim if succeeds {
+    every planting: Text {
+      @depths.of(planting) == depth_after(command, old @depths, planting)
+    }
+  }
+
+  claim loses_no_head(command, old @design.plan, @design.plan)
+  claim holds_pins(command, old @design.plan, @design.plan)
+  claim asks_before_splitting(old @design.plan, @design.plan)
+
+  // The heads that count as picked are those that the designer gave for this command.
+  claim Session.pick.calls.size <= 1
+  claim before Session.pick(_, names, _, _) { names_in(command) == names }
+  claim before Design.adopt(_, _, picked, _) { picked.is_empty() or Session.pick returned picked }
+
   limits = @design.plan.limits
   match command {
     :set_supply(supply) => @set_limits(Limits { ..limits, supply })
@@ -112,6 +188,13 @@ fn Session.check_limits_are_set(self) {
 }
 
 fn Session.show_plan(edit self) {
+  // The plan that's printed is the one in force, with the depths that were set.
+  claim if succeeds {
+    any report.describe_plan(plan, depths) returned text {
+      plan == @design.plan and identical(depths, @depths) and Console.print(text) called
+    }
+  }
+
   @check_limits_are_set()
   @design.place_all()
   Console.print(report.describe_plan(@design.plan, @depths))
