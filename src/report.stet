@@ -50,7 +50,11 @@ fn unplaced_line(plan: Plan, head: Head) -> Text {
     }
   }
 
-  :unplaced(reason) = placing.find_zone(plan, head) else panic("what fits has been placed")
+  placement = placing.find_zone(plan, head)
+
+  // This shows that printing a plan never reaches the panic.
+  prove placement is :unplaced(_)
+  :unplaced(reason) = placement else panic("what fits has been placed")
   "  {describe_head(head)}: {describe_reason(reason)}"
 }
 

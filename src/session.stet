@@ -60,7 +60,10 @@ pub fn Session.step(edit self) -> Bool {
     last commands.parse returned some(parsed) and parsed == command
   }
 
+  // Each command is run once, and what it did stands.
   claim Session.run.calls.size <= 1
+  claim Session.run called or every commands.parse returned parsed { parsed is none }
+  claim every Session.run(after, _) returned _ { is_unchanged(after, self) }
 
   // A refused line changes nothing.
   claim if fails { is_unchanged(old self, self) }
