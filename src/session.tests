@@ -1,155 +1,328 @@
-// Runs random sessions through main, and checks each printed plan against the rules in NOTES.md. It
-// reads only the output, and calls none of the program's own helpers.
-import server/scenarios { run_command }
+// Runs random sessions through main, a line at a time, beside a model that's built from what was
+// typed. The program only gets to choose the zone of a head that needs one. Everything else that it
+// prints, asks or refuses has to be just what the model says.
+import tasks
+import server/scenarios { HostProcess, start_command }
 import ./main
+import ./model { Garden, Head, Tolerance, decimal }
 
-// Numbers are in hundredths. There are few of each, so that steps often collide.
-type Name = a | b | c | d | e | f
+// There are few of each value, so that steps often collide.
+type Name = a | b | c | d | e | f | g
+type Planting = lawn | roses
 type Valve = Int where 1 <= it <= 4
 type Level = Int where 0 <= it <= 4
-data Sprinkler { flow_level: Level, rate_level: Level, is_lawn: Bool }
+type Position = Int where 0 <= it <= 6
+data Sprinkler { flow: Level, rate: Level, planting: Planting }
 
-fn Sprinkler.flow(self) -> Int { 125 + 150 * @flow_level }
-fn Sprinkler.rate(self) -> Int { 100 + 5 * @rate_level }
-
-fn Sprinkler.depth(self) -> Int {
-  if @is_lawn { 50 } else { 80 }
-}
+// A position wraps around the list that's offered.
+type Pick = one(Name) | two(Name, Name) | from_list(Position, Position) | nothing
+type Answer = yes | no | nonsense
 
 type Step =
   | add(Name, Sprinkler)
-  | remove(Name)
-  | move(Name, Name, Valve)
-  | pin(Name, Valve)
-  | unpin(Name)
-  | split(Name, Valve)
+  | remove(Pick)
+  | move(Pick, Valve)
+  | pin(Pick, Valve)
+  | unpin(Pick)
+  | split(Pick, Valve)
   | supply(Level)
   | valves(Valve)
-  | tolerance(Level)
+  | percent(Level)
+  | spread(Level)
+  | depth(Level, Planting?)
   | regroup
+  | plan
+  | stray_yes
 
-fn decimal(hundredths: Int) -> Text { "{hundredths / 100}.{(hundredths % 100).zero_pad(2)}" }
+// What the program wrote after one line.
+data Reply { text: Text = "", is_refused: Bool = false }
 
-fn Step.line(self) -> Text {
-  match self {
-    :add(name, head) => {
-      planting = if head.is_lawn { "lawn" } else { "roses" }
-      "head {name.name} {decimal(head.flow())} {decimal(head.rate())} {planting}"
+const refused = Reply { is_refused: true }
+
+// `answer` is what to say if the program asks about a split.
+type Run { process: HostProcess, garden: Garden, answer: Answer = :no }
+
+fn Run.send(self, line: Str) -> Reply {
+  (printed, errors) = (@process.stdout().size, @process.stderr().size)
+  @process.type_text("{line}\n")
+  _ = tasks.sleep(1m)  // Time is simulated, so this just lets the program get to its next read.
+  expect @process.exit_code() is none
+  Reply { text: @process.stdout()[printed..], is_refused: @process.stderr().size > errors }
+}
+
+fn zone_words(zone: Int) -> Text {
+  if zone == 0 { "no zone" } else { "zone {zone}" }
+}
+
+fn zone_ending(line: Str) -> Int {
+  if line.ends_with(" no zone") { return 0 }
+  line.words().last()?.to_int() else panic("the line doesn't end with a zone")
+}
+
+fn list_of(action: Str, heads: [Head]) -> Reply {
+  if heads.is_empty() { return refused }
+
+  var text = "Heads to {action} (their numbers, or a blank line for none):\n"
+  for at, head in heads {
+    verb = if head.is_pinned { "pinned to" } else { "in" }
+    text.add("  {at + 1}. {head.words()} {verb} {zone_words(head.zone)}\n")
+  }
+
+  Reply { text }
+}
+
+// Lists every head with its zone and its pin. Unlike `plan`, that changes nothing.
+fn Run.look(self) -> Reply {
+  list = @send("remove")
+  if not list.is_refused {
+    expect @send("") == Reply { text: "No heads were picked.\n" }
+  }
+
+  list
+}
+
+// Sends a command that takes heads, whose names go in place of HEADS. Returns the picked heads and
+// the reply, unless the command ended before it had any.
+fn Run.pick(self, line: Str, action: Str, pick: Pick, offered: [Head]) -> (List<Text>, Reply)? {
+  names: List<Text> = match pick {
+    :one(name) => ["{name.name}"]
+    :two(first, second) => ["{first.name}", "{second.name}"]
+    :from_list(_, _) | :nothing => []
+  }
+
+  reply = @send(line.replace("HEADS", names.join(" ").upper_ascii()))
+  if not names.is_empty() {
+    if names.all(name => @garden.heads.any(head => head.name == name)) { return (names, reply) }
+    expect reply == refused
+    return none
+  }
+
+  expect reply == list_of(action, offered)
+  if offered.is_empty() { return none }
+  :from_list(first, second) = pick else {
+    expect @send("") == Reply { text: "No heads were picked.\n" }
+    return none
+  }
+
+  chosen = [first % offered.size, second % offered.size]
+  (chosen.map(at => offered[at].name), @send("{chosen[0] + 1} {chosen[1] + 1}"))
+}
+
+// Checks the zones that the program chose for heads that had none in `fixed`.
+fn check_choices(fixed: Garden, after: Garden) {
+  expect after.keeps_limits()
+  for at, was in fixed.heads {
+    now = after.heads[at]
+    if was.zone != 0 { expect now == was }
+    if was.zone == 0 and now.zone != 0 {
+      expect fixed.waters(now.zone, now.planting)
+        or after.members(now.zone).all(other => other.planting == now.planting)
     }
-    :remove(name) => "remove {name.name}"
-    :move(first, second, valve) => "move {first.name} {second.name} to {valve}"
-    :pin(name, valve) => "pin {name.name} to {valve}"
-    :unpin(name) => "unpin {name.name}"
-    :split(name, valve) => "split {valve} {name.name}"
-    :supply(level) => "supply {4 + 2 * level}"
-    :valves(count) => "valves {count}"
-    :tolerance(level) => "tolerance {5 * level}%"
-    :regroup => "regroup"
   }
 }
 
-// Where a head was printed. Zone 0 is the list of heads that couldn't be placed.
-data Spot { name: Name, zone: Int, is_pinned: Bool }
-
-// A printed plan, with the first line of each zone, and whether a question came before it.
-data Printed {
-  limits: Text = "",
-  zones: Map<Int, Text> = Map(),
-  spots: List<Spot> = [],
-  asked: Bool = false,
-}
-
-fn number_in(line: Str, position: Int) -> Int {
-  word = line.words().get(position) else panic("the line is too short")
-  word.trim_chars(ascii_set(":%.")).replace(".", "").to_int() else panic("that isn't a number")
-}
-
-fn read_plans(output: Str) -> List<Printed> {
-  var plans = List<Printed>(), printed = Printed {}, zone = 0
-  for line in output.lines() {
-    if line.starts_with("Split ") { printed.asked = true }
-    if line.starts_with("Supply ") { printed.limits = line }
-    if line.starts_with("Couldn't") { zone = 0 }
-    if line.starts_with("Zone ") {
-      zone = number_in(line, 1)
-      expect not printed.zones.has(zone)
-      printed.zones[zone] = line
+// Returns the garden with each head in the zone that a line such as "a: zone 1 -> zone 2" gives it.
+fn with_moves(garden: Garden, reply: Reply) -> Garden {
+  var after = copy garden
+  for line in reply.text.lines() {
+    for edit head in after.heads {
+      if line.starts_with("{head.name}: ") { head.zone = zone_ending(line) }
     }
+  }
 
-    if line.starts_with("  ") {
-      names = if zone == 0 { line } else { line.cut(':').1 else panic("there are no heads") }
-      for listed in (if zone == 0 { names.first_bytes(3) } else { names }).split(',') {
-        name = Name.from_name(listed.trim().first_bytes(1)) else panic("that isn't a head")
-        printed.spots.push(Spot { name, zone, is_pinned: listed.ends_with("(pinned)") })
-      }
+  after
+}
+
+// Checks that the moves were listed, and that a split was asked about, and answers that question.
+fn Run.conclude(edit self, reply: Reply, after: Garden, picked: [Text]) {
+  var moves = ""
+  for at, was in @garden.heads {
+    now = after.heads[at]
+    if now.zone != was.zone {
+      moves.add("{was.name}: {zone_words(was.zone)} -> {zone_words(now.zone)}\n")
     }
-
-    if line.contains(" placed, on ") { plans.push(replace(edit printed, Printed {})) }
   }
 
-  plans
+  splits = @garden.split_by(after, picked)
+  if splits.is_empty() {
+    expect reply == Reply { text: moves }
+  } else {
+    zones =
+      "{if splits.size == 1 { "zone" } else { "zones" }} {splits.map(zone => "{zone}").join(", ")}"
+    expect reply == Reply { text: "{moves}Split {zones}? (yes or no)\n" }
+    expect @send(@answer.name) == match @answer {
+      :yes => Reply {}
+      :no => Reply { text: "Nothing was changed.\n" }
+      :nonsense => refused
+    }
+  }
+
+  if splits.is_empty() or @answer is :yes { @garden = after }
 }
 
-fn check_plan(printed: Printed, heads: Map<Name, Sprinkler>) {
-  expect printed.spots.size == heads.size
-  for name, _ in heads { expect printed.spots.count(spot => spot.name == name) == 1 }
+// Checks a change against the model's, in which the displaced heads have no zone yet.
+fn Run.change(edit self, reply: Reply, expected: Garden?, picked: [Text] = []) {
+  fixed = expected else {
+    expect reply == refused
+    return
+  }
 
-  for zone, line in printed.zones {
-    members =
-      printed.spots.filter(spot => spot.zone == zone).filter_map(spot => heads.get(spot.name))
-    flow = members.sum(head => head.flow())
-    rates = members.map(head => head.rate()).sorted()
-    (low, high) = (rates[0], rates[rates.size - 1])
-    var minutes = 0
-    while members.any(head => head.rate() * minutes < head.depth() * 60) { minutes += 1 }
+  var after = copy fixed
+  for at, told in with_moves(@garden, reply).heads {
+    if fixed.heads[at].zone == 0 and @garden.heads[at].zone != 0 {
+      after.heads[at].zone = told.zone
+    }
+  }
 
-    expect line
-      == "Zone {zone}: {decimal(flow)} gpm, {decimal(low)} to {decimal(high)} in/h, run {minutes} min"
-    expect flow <= number_in(printed.limits, 1)
-    expect 1 <= zone <= number_in(printed.limits, 3)
-    expect (high - low) * 100 <= low * number_in(printed.limits, 7)
+  check_choices(fixed, after)
+  for at, now in after.heads {
+    if now.zone == 0 and @garden.heads[at].zone != 0 { expect after.reason(now) is not none }
+  }
+
+  @conclude(reply, after, picked)
+}
+
+fn Run.set_limits(edit self, line: Str, garden: Garden) {
+  @change(@send(line), garden.rearranged())
+}
+
+fn Run.set_tolerance(edit self, tolerance: Tolerance) {
+  @set_limits("tolerance {tolerance.words()}", Garden { ..@garden, tolerance })
+}
+
+fn Run.add(edit self, name: Name, sprinkler: Sprinkler) {
+  (flow, rate) = (125 + 150 * sprinkler.flow, 200 + 10 * sprinkler.rate)
+  planting = sprinkler.planting.name
+  is_refused = @garden.heads.any(head => head.name == name.name)
+  expect @send("head {name.name} {decimal(flow)} {decimal(rate)} {planting}")
+    == Reply { is_refused }
+  if not is_refused {
+    @garden.heads.push(Head { name: name.name, flow, rate, planting })
   }
 }
 
-fn check_change(before: Printed, after: Printed, step: Step, says_yes: Bool) {
-  for was in before.spots {
-    now = after.spots.first_where(spot => spot.name == was.name) else continue
-    is_named = step.line().words().has(was.name.name)
-    if was.is_pinned and not (is_named and step is :pin(_, _) | :unpin(_)) { expect now == was }
-    if was.zone == 0 or now.zone == was.zone or (after.asked and says_yes) { continue }
+fn Run.set_depth(edit self, depth: Int, planting: Planting?) {
+  expect @send("depth {decimal(depth)} {planting?.name.upper_ascii() else ""}") == Reply {}
+  if planting is some(own) { @garden.own_depths[own.name] = depth } else { @garden.depth = depth }
+}
 
-    // Without a yes, only a named head moves, and it leaves nothing behind to take a free valve.
-    expect is_named and not after.asked
-    expect before.zones.has(now.zone)
-      or before.spots.all(spot => spot.zone != was.zone or step.line().words().has(spot.name.name))
+fn Run.remove(edit self, pick: Pick) {
+  (picked, reply) = @pick("remove HEADS", "remove", pick, @garden.heads) else return
+  expect reply == Reply {}
+  @garden.heads.retain(head => not picked.has(head.name))
+}
+
+fn Run.move(edit self, pick: Pick, zone: Int) {
+  offered = @garden.heads.filter(head => not head.is_pinned and head.zone != zone)
+  (picked, reply) = @pick("move HEADS to {zone}", "move to zone {zone}", pick, offered) else return
+  @change(reply, @garden.rearranged(picked, zone), picked)
+}
+
+fn Run.pin(edit self, pick: Pick, zone: Int) {
+  offered = @garden.heads.filter(head => not (head.is_pinned and head.zone == zone))
+  (picked, reply) = @pick("pin HEADS to {zone}", "pin to zone {zone}", pick, offered) else return
+  moved = @garden.with_pins(picked, false).rearranged(picked, zone)
+  @change(reply, moved?.with_pins(picked, true), picked)
+}
+
+fn Run.unpin(edit self, pick: Pick) {
+  offered = @garden.heads.filter(head => head.is_pinned)
+  (picked, reply) = @pick("unpin HEADS", "unpin", pick, offered) else return
+  @change(reply, @garden.with_pins(picked, false))
+}
+
+fn Run.split(edit self, pick: Pick, zone: Int) {
+  members = @garden.members(zone)
+  offered = members.filter(head => not head.is_pinned)
+  (picked, reply) = @pick("split {zone} HEADS", "split from zone {zone}", pick, offered) else return
+  is_part = picked.all(name => members.any(head => head.name == name))
+    and members.any(head => not picked.has(head.name))
+  if is_part and @garden.free_valve() is some(valve) {
+    @change(reply, @garden.rearranged(picked, valve), picked)
+  } else {
+    expect reply == refused
   }
 }
 
-test "every plan that a session prints keeps the rules" (
+// Returns how many more heads the regrouping would place.
+fn Run.regroup(edit self) -> Int {
+  reply = @send("regroup")
+  if reply == Reply { text: "No better grouping was found.\n" } { return 0 }
+
+  after = with_moves(@garden, reply)
+  heads = @garden.heads.map(head => if head.is_pinned { head } else { Head { ..head, zone: 0 } })
+  check_choices(Garden { ..@garden, heads }, after)
+  expect after.members(0).all(head => after.reason(head) is not none)
+
+  gain = @garden.members(0).size - after.members(0).size
+  expect gain > 0 or (gain == 0 and after.zones().size < @garden.zones().size)
+  @conclude(reply, after, [])
+  gain
+}
+
+fn Run.plan(edit self) {
+  reply = @send("plan")
+  var after = copy @garden
+  for at, line in @look().text.lines() {
+    if at > 0 { after.heads[at - 1].zone = zone_ending(line) }
+  }
+
+  check_choices(@garden, after)
+  @garden = after
+
+  // The hint is checked by a regrouping, which is declined if it asks.
+  var hint = ""
+  if not after.members(0).is_empty() {
+    @answer = :no
+    gain = @regroup()
+    if gain > 0 { hint = "Type regroup to place {gain} more.\n" }
+  }
+
+  expect reply == Reply { text: after.printed() + hint }
+}
+
+fn Run.do_step(edit self, step: Step, answer: Answer) {
+  @answer = answer
+  match step {
+    :add(name, sprinkler) => @add(name, sprinkler)
+    :remove(pick) => @remove(pick)
+    :move(pick, zone) => @move(pick, zone)
+    :pin(pick, zone) => @pin(pick, zone)
+    :unpin(pick) => @unpin(pick)
+    :split(pick, zone) => @split(pick, zone)
+    :supply(level) =>
+      @set_limits("supply {4 + 2 * level}", Garden { ..@garden, supply: 400 + 200 * level })
+    :valves(valves) => @set_limits("valves {valves}", Garden { ..@garden, valves })
+    :percent(level) => @set_tolerance(:percent(5 * level))
+    :spread(level) => @set_tolerance(:spread(5 * level))
+    :depth(level, planting) => @set_depth(20 + 35 * level, planting)
+    :regroup => _ = @regroup()
+    :plan => @plan()
+    :stray_yes => expect @send("yes") == refused
+  }
+
+  expect @look() == list_of("remove", @garden.heads)
+}
+
+// A step, the answer to any question, and whether to print the plan afterward.
+data Turn { step: Step, answer: Answer, prints_plan: Bool }
+
+test "a session does just what the rules say" (
   first_heads: [Sprinkler; 5],
-  steps: List<(Step, Bool)>,
+  first_turns: [Turn; 6],
+  more_turns: List<Turn>,
 ) with scenarios {
-  var script: List<(Step, Bool)> = []
-  for at, head in first_heads { script.push((:add(Name.all[at], head), false)) }
-  script.extend(steps)
-
-  // An answer that no question asked for is refused, and changes nothing.
-  var input = "supply 10\nvalves 3\ndepth 0.8 roses\n"
-  for (step, says_yes) in script {
-    input.add("{step.line()}\n{if says_yes { "yes" } else { "no" }}\nplan\n")
-  }
-
   scenarios.run(main.main, autostart: false, () => {
-    plans = read_plans(run_command("", input: input).stdout)
-    expect plans.size == script.size
+    var run = Run { process: start_command(""), garden: Garden { supply: 1000, valves: 3 } }
+    expect run.send("supply 10\nvalves 3") == Reply {}
+    for at, sprinkler in first_heads { run.add(Name.all[at], sprinkler) }
+    run.plan()
 
-    var heads = Map<Name, Sprinkler>()
-    for at, (step, says_yes) in script {
-      if step is :add(name, head) and not heads.has(name) { heads[name] = head }
-      if step is :remove(name) { _ = heads.swap_remove(name) }
-
-      check_plan(plans[at], heads)
-      if at > 0 { check_change(plans[at - 1], plans[at], step, says_yes) }
+    for turn in first_turns[..] + more_turns {
+      run.do_step(turn.step, turn.answer)
+      if turn.prints_plan { run.plan() }
     }
+
+    run.plan()
   })
 }
