@@ -134,6 +134,8 @@ test "without a terminal, heads are picked by their numbers" with scenarios {
     expect after_garden("move to 2\n\n")
       == CommandResult { stdout: list + "No heads were picked.\n" }
     expect after_garden("move to 2\n1 3").stderr == "line 8: expected numbers from 1 to 2, not 3\n"
+    expect after_garden("move to 2\n0").stderr == "line 8: expected numbers from 1 to 2, not 0\n"
+    expect after_garden("move to 2").stderr == "line 7: the input ended before heads were picked\n"
     expect after_garden("unpin").stderr == "line 7: there are no heads to unpin\n"
     expect after_garden("pin c to 2\nunpin\n1\nplan").stdout
       .ends_with("1. c (3.00 gpm, 1.60 in/h, lawn) pinned to zone 2\n{garden_plan}")
@@ -184,6 +186,16 @@ test "at a terminal, Enter or Ctrl-C declines a split, and the session goes on" 
   })
 }
 
+test "at a terminal, no declines a split, and Esc picks nothing that was marked" with scenarios {
+  with_tool(() => {
+    process = start_at_terminal()
+    press(process, "split 1 b\r", "Split zone 1? [y/N]")
+    press(process, "no\r", "Nothing was changed.")
+    press(process, "remove\r", "b (5.00 gpm, 1.60 in/h, lawn) in zone 1")
+    press(process, " \u{1b}", "No heads were picked.")
+  })
+}
+
 test "a terminal that can't draw gets plain lines" with scenarios {
   with_tool(() => {
     process = start_at_terminal("TERM=dumb")
@@ -201,6 +213,18 @@ test "a bad line is reported by its number, and changes nothing" with scenarios 
       stdout: garden_plan,
       stderr: "line 7: there's already a head named A\nline 8: the line has a control character\n"
         + "line 9: the line isn't UTF-8\n",
+    }
+  })
+}
+
+test "blank lines and comments are skipped between commands, but aren't a yes" with scenarios {
+  skipped = each("", "# yes")
+  with_tool(() => {
+    expect after_garden("{skipped}\nplan") == CommandResult { stdout: garden_plan }
+    expect after_garden("split 1 b\n{skipped}\nplan") == CommandResult {
+      exit_code: 1,
+      stdout: "b: zone 1 -> zone 3\nSplit zone 1? (yes or no)\n{garden_plan}",
+      stderr: "line 8: expected yes or no, so nothing was changed\n",
     }
   })
 }

@@ -23,3 +23,9 @@ code=0
 echo 'supply lots' | "$PROGRAM" 2> err || code=$?
 test "$code" = 1
 grep -q '^line 1: the supply has to be a number' err
+
+# A folder can't be read as input.
+code=0
+"$PROGRAM" < . 2> err || code=$?
+test "$code" = 2
+grep -q '^zones: ' err
