@@ -56,6 +56,7 @@ pub spec fn mixes_only_picked(before: Plan, after: Plan, picked: [Size]) -> Bool
 }
 
 // Puts each head that has lost its zone back there if it fits, and then finds zones for the rest.
+// Only the claims use `picked`.
 fn restore(before: Plan, edit after: Plan, picked: [Size]) {
   require after.entries.size == before.entries.size
   proved require is_cleared(before, after, picked)

@@ -116,8 +116,6 @@ fn families(plan: Plan, indexes: [Size]) -> List<List<Size>> {
 
   var found = List<List<Size>>()
   for planting, members in waiting.group_by(index => plan.entries[index].head.planting) {
-    invariant are_groups_of(plan, found, indexes)
-
     prove every i in members {
       indexes.has(i) and i < plan.entries.size and plan.entries[i].head.planting == planting
     }
@@ -226,7 +224,6 @@ pub fn place(edit plan: Plan, indexes: [Size]) {
 
   var groups = List<List<Size>>()
   for family in families(plan, indexes) {
-    invariant only_places(old plan, plan) and leaves_others(old plan, plan, indexes)
     invariant mixes_nothing(old plan, plan) and are_groups_of(plan, groups, indexes)
 
     groups.append(pack_family(edit plan, family))
@@ -235,10 +232,7 @@ pub fn place(edit plan: Plan, indexes: [Size]) {
   open_zones(edit plan, groups)
 
   // Heads of the groups that got no valve may still fit in other zones.
-  while fill_gaps(edit plan, indexes) {
-    invariant only_places(old plan, plan) and leaves_others(old plan, plan, indexes)
-    invariant mixes_nothing(old plan, plan)
-  }
+  while fill_gaps(edit plan, indexes) {}
 }
 
 pub fn place_all(edit plan: Plan) {

@@ -1,3 +1,4 @@
+// The lemmas behind the claims of changes.stet.
 part of changes
 
 // Whether heads have been lifted out of some zones, which now hold only pinned and picked heads.
@@ -44,7 +45,7 @@ proof fn crowding_grows(limits: Limits, fewer: [Entry], more: [Entry], zone: Zon
   require is_part(fewer, more, zone) and not fits(limits, fewer, zone, head)
   claim not fits(limits, more, zone, head)
 
-  flow_grows(fewer, more, zone)
+  flow_grows(fewer, more, zone)  // More heads draw more, and have more rates to match.
 }
 
 proof fn stays_crowded_out(index: Int, before: Plan, earlier: Plan, later: Plan, picked: [Size]) {
@@ -76,19 +77,12 @@ proof fn stays_true(reason: placing.Reason, before: Plan, after: Plan, picked: [
   require only_repins(before, after, picked) and placing.is_true(reason, before, head)
   claim placing.is_true(reason, after, head)
 
-  prove every zone: Zone { after.is_in_use(zone) == before.is_in_use(zone) }
   prove every zone: Zone {
     placing.is_match(after, zone, head) == placing.is_match(before, zone, head)
   }
 
   prove every zone: Zone {
-    after.waters(zone, head.planting) == before.waters(zone, head.planting)
-  }
-
-  prove every zone: Zone {
     total_flow(before.entries, zone) <= total_flow(after.entries, zone)
-  } by {
-    flow_grows(before.entries, after.entries, zone)
   }
 }
 
