@@ -5,6 +5,7 @@
   percentage is of the zone's lowest rate, which is the stricter reading.
 - **May a zone water two plantings?** The spec's rules don't forbid it. The program never mixes
   plantings by itself, even if that leaves a head unplaced, but the designer may mix them by hand.
+  The program may then add more heads of either planting to that zone.
 - **Is there one target depth?** There's one for the whole plan, and a planting may have its own.
 - **What counts as a split?** Any head leaving its zone without having been picked, and any part of
   a zone going to a valve that was free. Moving picked heads to a zone that's in use is just a move.
@@ -30,6 +31,8 @@
   The move is refused if they don't fit with each other, or with the zone's pinned heads.
 - New limits move only heads that no longer fit, and earlier heads keep their zone first. Limits that
   a pinned head wouldn't fit are refused.
+- An unplaced head has one reason. If it needs more than the whole supply, that's the one. A reason
+  that speaks of its planting's zones, or of matching ones, is given only if there is such a zone.
 - When there are too few valves, the groups with the most heads get them.
 - `plan` suggests `regroup` if that would place more heads.
 - A refused line changes nothing, and the session goes on. A line with a control character is refused.
