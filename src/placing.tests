@@ -56,6 +56,20 @@ test "a head whose group got no valve takes the room that's left in another zone
   expect zones_of(plan) == [0, 1, 1, 1, 1]
 }
 
+test "the room in a zone goes to the head that can go nowhere else" {
+  // The first two can share the free valve, and only zone 1 is left for the last.
+  last = each(head("fast", 1, 1.09), head("rose", 1, 1, "roses"))
+  var plan = plan_of(Limits { ..small, valves: 2 }, [
+    (head("a", 5, 0.92), 0),
+    (head("b", 5, 0.92), 0),
+    (last, 0),
+    (head("old", 1), 1),
+    (head("old rose", 1, 1, "roses"), 1),
+  ])
+  place_all(edit plan)
+  expect zones_of(plan) == [2, 2, 1, 1, 1]
+}
+
 // A head in whole gallons per minute and hundredths of an inch per hour.
 type Gallons = Int where 1 <= it <= 10
 type RateStep = Int where 0 <= it <= 4
