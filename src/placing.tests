@@ -77,20 +77,31 @@ data Sample { flow: Gallons, step: RateStep, is_lawn: Bool }
 
 fn Sample.rate(self) -> Int { 100 + 5 * @step }
 
-// The model, with a supply of 10 and a tolerance of 10%.
-fn can_share(zone: [Sample]) -> Bool {
-  zone.sum(sample => Int(sample.flow)) <= 10
-    and zone.all(a => zone.all(b => a.is_lawn == b.is_lawn and a.rate() * 10 <= b.rate() * 11))
+fn Sample.head(self) -> Head {
+  planting = if @is_lawn { "lawn" } else { "roses" }
+  head("h", Amount.units(100 * @flow), Amount.units(@rate()), planting)
 }
 
-// Tries every way to divide the heads.
+// The model, with a supply of 10 and a tolerance of 10%.
+fn keeps_limits(zone: [Sample]) -> Bool {
+  zone.sum(sample => Int(sample.flow)) <= 10
+    and zone.all(a => zone.all(b => a.rate() * 10 <= b.rate() * 11))
+}
+
+fn can_share(zone: [Sample]) -> Bool {
+  keeps_limits(zone) and zone.all(a => zone.all(b => a.is_lawn == b.is_lawn))
+}
+
+// Tries every way to add the heads to zones of their planting, or to new ones.
 fn fewest_zones(samples: [Sample], zones: List<List<Sample>>) -> Int {
   first = samples.first() else return zones.size
   var fewest = fewest_zones(samples[1..], zones + [[first]])
   for at in 0..zones.size {
     var joined = copy zones
     joined[at].push(first)
-    if can_share(joined[at]) { fewest = min(fewest, fewest_zones(samples[1..], joined)) }
+    if keeps_limits(joined[at]) and zones[at].any(other => other.is_lawn == first.is_lawn) {
+      fewest = min(fewest, fewest_zones(samples[1..], joined))
+    }
   }
 
   fewest
@@ -99,14 +110,33 @@ fn fewest_zones(samples: [Sample], zones: List<List<Sample>>) -> Int {
 test "a small garden takes the fewest valves that it can" (samples: [Sample; 8], spare: Bool) {
   fewest = fewest_zones(samples, [])
   var plan = Plan(Limits { ..small, valves: if spare { 9 } else { fewest } })
-  for sample in samples {
-    planting = if sample.is_lawn { "lawn" } else { "roses" }
-    plan.add(head("h", Amount.units(100 * sample.flow), Amount.units(sample.rate()), planting))
-  }
+  for sample in samples { plan.add(sample.head()) }
 
   place_all(edit plan)
   expect not zones_of(plan).has(0) and plan.zones().size == fewest
   for zone in plan.zones() {
     expect can_share(plan.indexes_where(entry => entry.zone == zone).map(index => samples[index]))
   }
+}
+
+// A zone that the designer has begun, with two small heads that may water different plantings.
+data Begun { step: RateStep, is_lawn: [Bool; 2] }
+
+fn Begun.samples(self) -> List<Sample> {
+  @is_lawn.map(is_lawn => Sample { flow: 1, step: @step, is_lawn })
+}
+
+test "a small garden adds the fewest valves that it can to the zones that it has" (
+  begun: [Begun; 2],
+  samples: [Sample; 6],
+  spare: Bool,
+) {
+  zones = begun.map(zone => zone.samples())
+  fewest = fewest_zones(samples, zones)
+  var heads = samples.map(sample => (sample.head(), 0))
+  for at, zone in zones { heads.append(zone.map(sample => (sample.head(), at + 1))) }
+
+  var plan = plan_of(Limits { ..small, valves: if spare { 9 } else { fewest } }, heads)
+  place_all(edit plan)
+  expect not zones_of(plan).has(0) and plan.zones().size == fewest
 }
