@@ -7,15 +7,18 @@ import ./plan { Head }
 // has looked at this many bins. It counts work and not time, so the same input gets the same plan.
 const max_looks = 2_000_000
 
-// All that the search needs to know of a zone: its spare flow, and its range of rates.
-pub data Bin { room: Amount, low: Rate, high: Rate }
+// All that the search needs to know of a zone: its spare flow, its range of rates, and what it
+// waters.
+pub data Bin { room: Amount, low: Rate, high: Rate, plantings: Frozen<List<Text>> }
 
 fn Bin.accepts(self, head: Head, tolerance: Tolerance) -> Bool {
-  head.flow <= @room and tolerance.allows(min(@low, head.rate), max(@high, head.rate))
+  head.flow <= @room
+    and tolerance.allows(min(@low, head.rate), max(@high, head.rate))
+    and @plantings.has(head.planting)
 }
 
 fn Bin.plus(self, head: Head) -> Bin {
-  Bin { room: @room - head.flow, low: min(@low, head.rate), high: max(@high, head.rate) }
+  Bin { ..self, room: @room - head.flow, low: min(@low, head.rate), high: max(@high, head.rate) }
 }
 
 // The bin that a head went into, and what it was before, which is none if the head opened it.
@@ -39,7 +42,8 @@ fn Search.advance(edit self, head: Head, first: Size, max_bins: Int) -> Bool {
 
   if @bins.size == max_bins { return false }
   @steps.push(Step { bin: @bins.size, was: none })
-  @bins.push(Bin { room: @limits.supply - head.flow, low: head.rate, high: head.rate })
+  plantings = Frozen<List<Text>>.of([head.planting])
+  @bins.push(Bin { room: @limits.supply - head.flow, low: head.rate, high: head.rate, plantings })
   true
 }
 
@@ -80,18 +84,100 @@ fn search(
   }
 }
 
-fn are_alike(a: Head, b: Head) -> Bool { a.flow == b.flow and a.rate == b.rate }
+fn are_alike(a: Head, b: Head) -> Bool {
+  a.flow == b.flow and a.rate == b.rate and a.planting == b.planting
+}
+
+// Searches two orders. The first does well where rates decide the zones, and the second where flows
+// do.
+fn best_packing(
+  heads: [Head],
+  indexes: [Size],
+  open: [Bin],
+  limits: Limits,
+  max_bins: Int,
+) -> List<List<Size>>? {
+  by_rate = indexes.sorted_by(index => (heads[index].rate.units, -heads[index].flow.units))
+  by_flow = indexes.sorted_by(index => (-heads[index].flow.units, heads[index].rate.units))
+
+  packed = search(heads, by_rate, open, limits, max_bins)
+  fewer = if packed is some(bins) { bins.size - 1 } else { max_bins }
+  search(heads, by_flow, open, limits, fewer) else packed
+}
+
+// Returns the indexes of the heads, in families: two heads of different families never share a new
+// bin, since their plantings differ or there's too wide a gap between their rates.
+fn families(heads: [Head], tolerance: Tolerance) -> List<List<Size>> {
+  indexes: List<Size> = List.filled_by(heads.size, index => index)
+  var found = List<List<Size>>()
+  for _, members in indexes.group_by(index => heads[index].planting) {
+    var previous: Rate? = none
+    for index in members.sorted_by(member => heads[member].rate.units) {
+      rate = heads[index].rate
+      if not (previous is some(below) and tolerance.allows(below, rate)) { found.push([]) }
+      found[found.size - 1].push(index)
+      previous = rate
+    }
+  }
+
+  found
+}
+
+// Families that compete for the room in some open bins, which no other family can use.
+data Contest { families: List<List<Size>>, bins: Set<Size> }
+
+// Divides the heads into contests, each of which can be packed without regard to the others.
+fn contests(heads: [Head], open: [Bin], tolerance: Tolerance) -> List<Contest> {
+  var found = List<Contest>()
+  for family in families(heads, tolerance) {
+    var bins = Set<Size>()
+    for at, bin in open {
+      if family.any(index => bin.accepts(heads[index], tolerance)) { bins.add(at) }
+    }
+
+    rivals = found.filter(rival => rival.bins.has_any(bins))
+    found.retain(rival => not rival.bins.has_any(bins))
+    for rival in rivals { bins.add_all(rival.bins) }
+    found.push(Contest { families: rivals.flat_map(rival => rival.families) + [family], bins })
+  }
+
+  found
+}
+
+// Packs one family after another, which is much quicker than searching them together. But a family
+// may take room that a later one needs, so it then searches them together for a better packing.
+fn pack_rivals(
+  heads: [Head],
+  rivals: [List<Size>],
+  open: [Bin],
+  limits: Limits,
+) -> List<List<Size>> {
+  var bins = copy open, packed = List.filled(open.size, List<Size>())
+  for family in rivals {
+    var groups = best_packing(heads, family, bins, limits, bins.size + family.size)
+      else panic("each head can have a bin of its own")
+    packed.append(groups.split_off(open.size))
+    for at, group in groups {
+      for index in group { bins[at] = bins[at].plus(heads[index]) }
+      packed[at].extend(group)
+    }
+  }
+
+  if rivals.size == 1 { return packed }
+  best_packing(heads, rivals.flat_map(family => family), open, limits, packed.size - 1) else packed
+}
 
 // Returns the indexes of the heads that go in each of the open bins, and then in each new one.
 pub fn pack(heads: [Head], open: [Bin], limits: Limits) -> List<List<Size>> {
   require every head in heads { head.flow <= limits.supply }
 
-  // The first order does well where rates decide the zones, and the second where flows do.
-  indexes: List<Size> = List.filled_by(heads.size, index => index)
-  by_rate = indexes.sorted_by(index => (heads[index].rate.units, -heads[index].flow.units))
-  by_flow = indexes.sorted_by(index => (-heads[index].flow.units, heads[index].rate.units))
+  var packed = List.filled(open.size, List<Size>())
+  for contest in contests(heads, open, limits.tolerance) {
+    bins = contest.bins.keys().sorted()
+    var groups = pack_rivals(heads, contest.families, bins.map(bin => open[bin]), limits)
+    packed.append(groups.split_off(bins.size))
+    for at, bin in bins { packed[bin] = groups[at] }
+  }
 
-  packed = search(heads, by_rate, open, limits, open.size + heads.size)
-    else panic("each head can have a bin of its own")
-  search(heads, by_flow, open, limits, packed.size - 1) else packed
+  packed
 }

@@ -1,5 +1,5 @@
 // Finds zones for the heads that have none, or says why there isn't one.
-import ./limits { Rate, is_within }
+import ./limits { is_within }
 import ./packing { Bin }
 import ./plan { Entry, Head, Plan, Zone, fits, has_matching_rates, mixes_nothing, total_flow }
 
@@ -96,52 +96,18 @@ pub spec fn is_one_planting(plan: Plan, indexes: [Size]) -> Bool {
   }
 }
 
-// Whether each group has only heads from `indexes`, all of one planting.
-spec fn are_groups_of(plan: Plan, groups: [List<Size>], indexes: [Size]) -> Bool {
-  every group in groups {
-    is_one_planting(plan, group) and every i in group { indexes.has(i) }
-  }
-}
+fn share_a_planting(plan: Plan, indexes: [Size]) -> Bool {
+  require every index in indexes { index < plan.entries.size }
+  claim result == is_one_planting(plan, indexes)
 
-// Returns the heads that could be placed, in families: two heads of different families never share
-// a new zone, since their plantings differ or there's too wide a gap between their rates. Searching
-// each family by itself is much quicker.
-fn families(plan: Plan, indexes: [Size]) -> List<List<Size>> {
-  claim are_groups_of(plan, result, indexes)
-
-  waiting = indexes.filter(
-    index => plan.entries[index].zone is none
-      and plan.entries[index].head.flow <= plan.limits.supply
-  )
-
-  var found = List<List<Size>>()
-  for planting, members in waiting.group_by(index => plan.entries[index].head.planting) {
-    prove every i in members {
-      indexes.has(i) and i < plan.entries.size and plan.entries[i].head.planting == planting
-    }
-
-    var previous: Rate? = none
-    for index in members.sorted_by(member => plan.entries[member].head.rate.units) {
-      invariant are_groups_of(plan, found, indexes)
-      invariant previous is none
-        or (found.size > 0 and every i in found[found.size - 1] { members.has(i) })
-
-      rate = plan.entries[index].head.rate
-      if not (previous is some(below) and plan.limits.tolerance.allows(below, rate)) {
-        found.push([])
-      }
-
-      found[found.size - 1].push(index)
-      previous = rate
-    }
-  }
-
-  found
+  indexes.all(index => plan.entries[index].head.planting == plan.entries[indexes[0]].head.planting)
 }
 
 fn bin_for(plan: Plan, zone: Zone) -> Bin {
   (low, high) = plan.rate_range(zone)
-  Bin { room: plan.limits.supply - plan.flow(zone), low, high }
+  members = plan.entries.filter(entry => entry.zone == zone)
+  plantings = Frozen.of(Set.of(members.map(entry => entry.head.planting)).keys())
+  Bin { room: plan.limits.supply - plan.flow(zone), low, high, plantings }
 }
 
 // Puts heads that are known to fit into a zone.
@@ -159,20 +125,38 @@ pub fn put_all(edit plan: Plan, indexes: [Size], zone: Zone) {
   }
 }
 
-// Puts what it can of a family in the zones of its planting, and returns the rest as new zones.
-fn pack_family(edit plan: Plan, family: [Size]) -> List<List<Size>> {
-  proved require is_one_planting(plan, family)
-  claim only_places(old plan, plan) and leaves_others(old plan, plan, family)
+// Puts what the search can of these heads in the zones that are in use, and returns its new zones.
+fn pack(edit plan: Plan, indexes: [Size]) -> List<List<Size>> {
+  require every index in indexes { index < plan.entries.size }
+  claim only_places(old plan, plan) and leaves_others(old plan, plan, indexes)
   claim mixes_nothing(old plan, plan)
-  claim are_groups_of(plan, result, family)
+  claim every group in result {
+    is_one_planting(plan, group) and every i in group { indexes.has(i) }
+  }
 
-  heads = family.map(index => plan.entries[index].head)
-  zones = plan.zones().filter(zone => plan.waters(zone, heads[0].planting))
+  waiting = indexes.filter(
+    index => plan.entries[index].zone is none
+      and plan.entries[index].head.flow <= plan.limits.supply
+  )
+  heads = waiting.map(index => plan.entries[index].head)
+  zones = plan.zones()
   var groups = packing.pack(heads, zones.map(zone => bin_for(plan, zone)), plan.limits)
-    .map(members => members.map(member => family[member]))
+    .map(members => members.map(member => waiting[member]))
 
-  for at, zone in zones { put_all(edit plan, groups[at], zone) }
-  groups.split_off(zones.size)
+  for at, zone in zones {
+    if not groups[at].all(index => plan.waters(zone, plan.entries[index].head.planting)) {
+      panic("the search adds no planting to a zone")
+    }
+
+    put_all(edit plan, groups[at], zone)
+  }
+
+  new_zones = groups.split_off(zones.size)
+  if not new_zones.all(group => share_a_planting(plan, group)) {
+    panic("the search gives a new zone one planting")
+  }
+
+  new_zones
 }
 
 // Gives each group a free valve. If there are too few, those with the most heads get them.
@@ -222,13 +206,7 @@ pub fn place(edit plan: Plan, indexes: [Size]) {
   claim mixes_nothing(old plan, plan)
   claim every index in indexes { is_settled(plan, plan.entries[index]) }
 
-  var groups = List<List<Size>>()
-  for family in families(plan, indexes) {
-    invariant mixes_nothing(old plan, plan) and are_groups_of(plan, groups, indexes)
-
-    groups.append(pack_family(edit plan, family))
-  }
-
+  groups = pack(edit plan, indexes)
   open_zones(edit plan, groups)
 
   // Heads of the groups that got no valve may still fit in other zones.

@@ -58,7 +58,7 @@ test "a head whose group got no valve takes the room that's left in another zone
 
 test "the room in a zone goes to the head that can go nowhere else" {
   // The first two can share the free valve, and only zone 1 is left for the last.
-  last = each(head("fast", 1, 1.09), head("rose", 1, 1, "roses"))
+  last = each(head("fast", 1, 1.09), head("rose", 4, 1, "roses"))
   var plan = plan_of(Limits { ..small, valves: 2 }, [
     (head("a", 5, 0.92), 0),
     (head("b", 5, 0.92), 0),
