@@ -1,5 +1,5 @@
 #!/bin/sh
-# Tests that the built program, $PROGRAM, plans 3,000 heads in good time when valves are short.
+# Tests that the built program, $PROGRAM, plans 3,000 heads in good time, on any number of zones.
 set -eu
 
 # This counts processor time, so a busy machine doesn't fail it.
@@ -18,3 +18,10 @@ check() {
 }
 
 check 250 '(30 + i * 7919 % 471) / 100' 1.5 '"lawn"' '^1,[0-9]* of 3,000 heads placed, on 250 valves'
+
+# A zone for each head is the most that there can be. Try that with each reason for leaving half of
+# them out, and then with a valve for every one.
+check 1500 7 1.5 '"lawn"' 'it would take each matching zone over the supply'
+check 1500 1 'i / 100' '"lawn"' 'its rate matches no zone of its planting'
+check 1500 1 1.5 '"bed" i' 'no zone waters its planting'
+check 3000 7 1.5 '"lawn"' '^3,000 of 3,000 heads placed, on 3,000 valves'
