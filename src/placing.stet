@@ -59,12 +59,14 @@ pub fn find_zone(plan: Plan, head: Head) -> Placement {
 
   if head.flow > plan.limits.supply { return :unplaced(:over_supply) }
 
-  candidates = plan.zones().filter(zone => plan.waters(zone, head.planting))
-  matching = candidates.filter(zone => plan.matches_rate(zone, head.rate))
-  if matching.first_where(zone => plan.misfit(head, zone) is none) is some(zone) {
-    return :zone(zone)
-  }
+  // This runs for each head that's left out, so it mustn't read all the heads for each zone.
+  candidates = plan.zones_with(other => other.planting == head.planting)
+  clashing = plan.zones_with(other => not plan.limits.tolerance.allows(other.rate, head.rate))
+  flows = plan.flows()
 
+  matching = candidates.keys().filter(zone => not clashing.has(zone))
+  most_flow = plan.limits.supply.units - head.flow.units
+  if matching.filter(zone => flows[zone] <= most_flow).min() is some(zone) { return :zone(zone) }
   if plan.free_valve() is some(zone) { return :zone(zone) }
 
   if candidates.is_empty() { return :unplaced(:no_valve) }

@@ -114,24 +114,34 @@ pub fn Plan.remove(edit self, index: Size) {
   _ = @entries.remove(index)
 }
 
+// Returns the zones that have a head which passes a test.
+pub fn Plan.zones_with(self, is_wanted: fn(Head) -> Bool) -> Set<Zone> {
+  claim every zone: Zone {
+    result.has(zone) == any entry in @entries { entry.zone == zone and is_wanted(entry.head) }
+  }
+
+  var zones = Set<Zone>()
+  for at, entry in @entries {
+    invariant every zone in zones {
+      any i in 0..at { @entries[i].zone == zone and is_wanted(@entries[i].head) }
+    }
+
+    invariant every i in 0..at {
+      if @entries[i].zone is some(zone) and is_wanted(@entries[i].head) { zones.has(zone) }
+    }
+
+    if entry.zone is some(zone) and is_wanted(entry.head) { zones.add(zone) }
+  }
+
+  zones
+}
+
 // Returns the zones that have a head, in order.
 pub fn Plan.zones(self) -> List<Zone> {
   claim every zone: Zone { result.has(zone) == @is_in_use(zone) }
   claim result.size <= @limits.valves
 
-  var zones = Set<Zone>()
-  for at, entry in @entries {
-    invariant every zone in zones {
-      any i in 0..at { @entries[i].zone == zone }
-    }
-
-    invariant every i in 0..at {
-      if @entries[i].zone is some(zone) { zones.has(zone) }
-    }
-
-    if entry.zone is some(zone) { zones.add(zone) }
-  }
-
+  zones = @zones_with(_ => true)
   proof pigeonhole_in_range(zones.keys(), zone => zone - 1, 0, @limits.valves)
   zones.keys().sorted()
 }
@@ -157,8 +167,9 @@ pub fn Plan.free_valve(self) -> Zone? {
     every zone: Zone { zone > @limits.valves or @is_in_use(zone) }
   }
 
+  in_use = @zones_with(_ => true)
   for below in 0..@limits.valves {
-    if not @is_in_use(below + 1) { return below + 1 }
+    if not in_use.has(below + 1) { return below + 1 }
   }
 
   none
@@ -183,6 +194,20 @@ pub fn Plan.flow(self, zone: Zone) -> Amount {
   Amount.units(@entries.sum(entry => if entry.zone == zone { entry.head.flow.units } else { 0 }))
 }
 
+// Returns every zone's flow in hundredths, from one pass over the heads.
+pub fn Plan.flows(self) -> Map<Zone, Int> {
+  claim every zone: Zone { (result.get(zone) else 0) == total_flow(@entries, zone) }
+
+  var flows = Map<Zone, Int>()
+  for at, entry in @entries {
+    invariant every zone: Zone { (flows.get(zone) else 0) == total_flow(@entries[..at], zone) }
+
+    if entry.zone is some(zone) { flows.get_or_insert(zone, 0) += entry.head.flow.units }
+  }
+
+  flows
+}
+
 // Returns the lowest and highest precipitation rates of a zone that's in use.
 pub fn Plan.rate_range(self, zone: Zone) -> (Rate, Rate) {
   claim every entry in @entries {
@@ -197,7 +222,7 @@ pub fn Plan.rate_range(self, zone: Zone) -> (Rate, Rate) {
   (low, high)
 }
 
-pub fn Plan.matches_rate(self, zone: Zone, rate: Rate) -> Bool {
+fn Plan.matches_rate(self, zone: Zone, rate: Rate) -> Bool {
   @entries.all(entry => entry.zone != zone or @limits.tolerance.allows(entry.head.rate, rate))
 }
 
