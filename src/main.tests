@@ -43,6 +43,15 @@ test "a planting's own depth outlasts a new standard one" with scenarios {
   })
 }
 
+test "a planting is printed with its own letters, and matched in any case" with scenarios {
+  with_tool(() => {
+    lines = "head r 1 0.5 Große Wiese\nhead s 1 0.5 GROSSE WIESE\ndepth 1 grosse wiese\n"
+    printed = after_garden(lines + "head t 11 1 Κήπος\nplan").stdout
+    expect printed.contains("run 120 min\n  große wiese (1.00 in): r, s\n")
+    expect printed.contains("t (11.00 gpm, 1.00 in/h, κήπος)")
+  })
+}
+
 test "a lower supply splits a zone only after a yes" with scenarios {
   with_tool(() => {
     question = "b: zone 1 -> zone 2\nSplit zone 1? (yes or no)\n"
