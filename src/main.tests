@@ -1,4 +1,5 @@
 // These tests run the real main on a simulated machine.
+import unicode
 import extra/tui
 import server/scenarios { CommandResult, HostProcess, becomes_true, run_command, start_command }
 
@@ -49,6 +50,20 @@ test "a planting is printed with its own letters, and matched in any case" with 
     printed = after_garden(lines + "head t 11 1 Κήπος\nplan").stdout
     expect printed.contains("run 120 min\n  große wiese (1.00 in): r, s\n")
     expect printed.contains("t (11.00 gpm, 1.00 in/h, κήπος)")
+  })
+}
+
+test "every small letter is printed as it was typed, wherever a head is shown" with scenarios {
+  var word = ""
+  for code in 0..0x2_0000 {
+    if Char.of(u32(code)) is some(char) and unicode.is_lower(char) { word.push_char(char) }
+  }
+
+  with_tool(() => {
+    printed = after_garden("head {word} 1 1 {word}\nplan\nremove\n\nvalves 2\ny\nplan").stdout
+    expect printed.contains("  {word} (0.50 in): {word}\n")
+    expect printed.contains("{word} (1.00 gpm, 1.00 in/h, {word}) in zone 3\n")
+    expect printed.contains("{word} (1.00 gpm, 1.00 in/h, {word}): no valve is free")
   })
 }
 
