@@ -106,6 +106,7 @@ fn parse_operands(verb: Verb, words: [Str]) -> Command? {
         flow: parse_positive(flow, "the flow"),
         rate: parse_positive(rate, "the precipitation rate"),
         planting: parse_planting(words[3..]),
+        planting_name: unicode.lower(words[3..].join(" ")),
       })
     }
     :remove => :remove(parse_names(words))

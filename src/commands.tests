@@ -14,8 +14,13 @@ test "settings" {
 }
 
 test "a head's planting is the rest of the line" {
-  expect parse("head A1 1.85 1.6 Back Lawn")
-    == :add_head(Head { name: "A1", flow: 1.85, rate: 1.60, planting: "back lawn" })
+  expect parse("head A1 1.85 1.6 Back Lawn") == :add_head(Head {
+    name: "A1",
+    flow: 1.85,
+    rate: 1.60,
+    planting: "back lawn",
+    planting_name: "back lawn",
+  })
 }
 
 test "commands that pick heads" {

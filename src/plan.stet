@@ -2,7 +2,9 @@
 // claims on Plan, so the code that chooses zones can't break them.
 import ./limits { Amount, Flow, Limits, Rate, is_within }
 
-pub data Head { name: Text, flow: Flow, rate: Rate, planting: Text }
+// `planting` is a key, which is the same however the planting was typed, and may misspell it.
+// `planting_name` is for printing.
+pub data Head { name: Text, flow: Flow, rate: Rate, planting: Text, planting_name: Text }
 
 // A zone has the number of its valve.
 pub type Zone = Int where it >= 1

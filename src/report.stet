@@ -11,7 +11,7 @@ pub fn describe_limits(limits: Limits) -> Text {
 }
 
 pub fn describe_head(head: Head) -> Text {
-  "{head.name} ({head.flow} gpm, {head.rate} in/h, {head.planting})"
+  "{head.name} ({head.flow} gpm, {head.rate} in/h, {head.planting_name})"
 }
 
 table describe_reason(reason: Reason) -> Str {
@@ -35,7 +35,7 @@ fn zone_lines(plan: Plan, zone: Zone, depths: Depths) -> List<Text> {
   ]
   for planting, members in entries.group_by(entry => entry.head.planting) {
     names = members.map(name_and_pin).join(", ")
-    lines.push("  {planting} ({depths.of(planting)} in): {names}")
+    lines.push("  {members[0].head.planting_name} ({depths.of(planting)} in): {names}")
   }
 
   lines

@@ -5,7 +5,7 @@ import ./plan { Head, Plan }
 pub const small = Limits { supply: 10, valves: 3 }
 
 pub fn head(name: Str, flow: Flow, rate: Rate = 1, planting: Str = "lawn") -> Head {
-  Head { name, flow, rate, planting }
+  Head { name, flow, rate, planting, planting_name: planting }
 }
 
 // Returns a plan with each head in the zone beside it, where 0 means none.
