@@ -229,6 +229,14 @@ test "a terminal that can't draw gets plain lines" with scenarios {
   })
 }
 
+test "a terminal that can't draw is asked about a split while the plan goes to a file"
+    with scenarios {
+  with_tool(() => {
+    process = start_command("TERM=dumb", has_piped_output: true, has_terminal: true)
+    press(process, garden.replace("\n", "\r") + "\rsplit 1 b\r", "Split zone 1? (yes or no)")
+  })
+}
+
 test "a bad line is reported by its number, and changes nothing" with scenarios {
   with_tool(() => {
     lines = concat(["head A 1 1 lawn\nhead \u{1b}[2J 1 1 lawn\n", [0xff], "\nplan\r\n"])
