@@ -237,6 +237,20 @@ test "a terminal that can't draw is asked about a split while the plan goes to a
   })
 }
 
+test "whoever types sees each question, whatever the terminal and the output" with scenarios {
+  (settings, has_piped_output) = (each("", "TERM=dumb"), each(false, true))
+  (line, question) = each(
+    ("split 1 b", "b: zone 1 -> zone 3"),
+    ("supply 9", "Split zone 1?"),
+    ("remove", "Heads to remove"),
+    ("move to 2", "b (5.00 gpm, 1.60 in/h, lawn) in zone 1"),
+  )
+  with_tool(() => {
+    process = start_command(settings, has_piped_output: has_piped_output, has_terminal: true)
+    press(process, garden.replace("\n", "\r") + "\r{line}\r", question)
+  })
+}
+
 test "a bad line is reported by its number, and changes nothing" with scenarios {
   with_tool(() => {
     lines = concat(["head A 1 1 lawn\nhead \u{1b}[2J 1 1 lawn\n", [0xff], "\nplan\r\n"])
