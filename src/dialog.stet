@@ -31,6 +31,15 @@ pub fn Dialog.read_line(edit self) -> Text? {
   line
 }
 
+// Prints a line of a question where whoever answers will see it.
+fn Dialog.ask(self, line: Str) {
+  if @is_typed and not Terminal.is_terminal(:output) {
+    io.print_error(line)
+  } else {
+    Console.print(line)
+  }
+}
+
 // Enter by itself, and Ctrl-C, both mean no.
 pub fn Dialog.confirm(edit self, question: Str) -> Bool {
   claim before prompt.confirm(_, if_enter) { if_enter == false }
@@ -52,7 +61,7 @@ fn Dialog.confirm_by_line(edit self, question: Str) -> Bool {
     last Dialog.read_line returned some(line) and line.trim().lower_ascii() is "yes" | "y"
   }
 
-  Console.print("{question} (yes or no)")
+  @ask("{question} (yes or no)")
   answer = @read_line() else fail Mistake { message: "the input ended before a yes or no" }
   match answer.trim().lower_ascii() {
     "yes" | "y" => true
@@ -75,8 +84,8 @@ pub fn Dialog.choose(edit self, title: Str, choices: List<Text>) -> List<Size> {
 }
 
 fn Dialog.choose_by_line(edit self, title: Str, choices: [Text]) -> List<Size> {
-  Console.print("{title} (their numbers, or a blank line for none):")
-  for index, choice in choices { Console.print("  {index + 1}. {choice}") }
+  @ask("{title} (their numbers, or a blank line for none):")
+  for index, choice in choices { @ask("  {index + 1}. {choice}") }
 
   answer = @read_line() else fail Mistake { message: "the input ended before heads were picked" }
   answer.words().map(word => {
