@@ -43,11 +43,19 @@ fn copy_zones(before: Plan, fresh: Plan, edit after: Plan) {
   placing.open_zones(edit after, without_valve)
 }
 
+spec fn left_out(plan: Plan) -> Int { plan.entries.count(entry => entry.zone is none) }
+
+// Whether `after` places more heads, or as many on fewer valves.
+pub spec fn improves(before: Plan, after: Plan) -> Bool {
+  left_out(after) < left_out(before)
+    or (left_out(after) == left_out(before) and after.zones().size < before.zones().size)
+}
+
 // Returns a plan that places more heads, or as many on fewer valves, if it finds one.
 pub fn regroup(plan: Plan) -> Plan? {
   claim if result is some(after) { after.limits == plan.limits and keeps_pins(plan, after) }
   claim if result is some(after) { mixes_nothing(plan, after) }
-  claim if result is some(after) { after.unplaced_count() <= plan.unplaced_count() }
+  claim if result is some(after) { improves(plan, after) }
 
   var after = pins_only(plan), fresh = pins_only(plan)
   placing.place_all(edit fresh)

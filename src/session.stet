@@ -105,8 +105,10 @@ spec fn is_done(command: Command, before: Plan, after: Plan, picked: [Size]) -> 
     :remove(_) =>
       after.limits == limits and after.entries == design.unpicked(before.entries, picked, 0)
     :show_plan => placing.only_places(before, after) and mixes_nothing(before, after)
-    :regroup =>
-      after.limits == limits and keeps_pins(before, after) and mixes_nothing(before, after)
+    :regroup => after.limits == limits
+      and keeps_pins(before, after)
+      and mixes_nothing(before, after)
+      and (after == before or regrouping.improves(before, after))
     :move(_, zone) => changes.is_move(before, after, picked, zone) and keeps_pins(before, after)
     :pin(_, zone) => changes.is_move(before, after, picked, zone)
       and changes.sets_pins(before, after, picked, true)
@@ -140,6 +142,14 @@ fn Session.run(edit self, command: Command) {
   claim if succeeds {
     every planting: Text {
       @depths.of(planting) == depth_after(command, old @depths, planting)
+    }
+  }
+
+  // A planting that's given a depth has its own from then on, even if that's the standard one.
+  claim if succeeds {
+    every planting: Text {
+      is_given = command is :set_depth(_, some(name)) and name == planting
+      @depths.by_planting.has(planting) == (is_given or (old @depths).by_planting.has(planting))
     }
   }
 
