@@ -5,7 +5,16 @@
   percentage is of the zone's lowest rate, which is the stricter reading.
 - **May a zone water two plantings?** The spec's rules don't forbid it. The program never mixes
   plantings by itself, even if that leaves a head unplaced, but the designer may mix them by hand.
-  The program may then add more heads of either planting to that zone.
+  The program may then add more heads of either planting to that zone, even with a valve free. The
+  zone runs for its thirstiest planting, so lawn that needs 0.50 in gets 2.00 in beside roses that
+  need that, and the plan shows only the targets. It could add no heads to a mixed zone instead.
+- **Which heads go dry when there are too few valves?** The program groups all the heads, and the
+  groups with the most heads get the valves. That may not place the most heads: on one valve of
+  10 gpm, with three heads of 7 gpm and three of 3, it places two, where three would fit. It could
+  search for the most heads or the most flow instead, or go by a priority that the designer gives.
+- **Should it warn of a depth that no head uses?** A depth may come before its planting's heads, so
+  any planting is accepted. `depth 1 in` sets the depth of a planting called "in", and `depth 1 rose`
+  does nothing for "roses". The plan shows the depths that it used, and could list the others too.
 - **Is there one target depth?** There's one for the whole plan, and a planting may have its own.
 - **What counts as a split?** Any head leaving its zone without having been picked, and any part of
   a zone going to a valve that was free. Moving picked heads to a zone that's in use is just a move.
@@ -18,12 +27,12 @@
 4. The plan never uses a valve that my controller doesn't have.
 5. No zone is split unless I say yes.
 6. A head that I pinned stays in its zone until I unpin it, pin it elsewhere or remove it.
-7. A zone's run time gives each of its heads the target depth, and is no longer than that takes.
+7. A zone's run time is the fewest whole minutes that give each of its heads the target depth.
 
 ## Other rules
-- Flows, rates and depths are above 0. A number with more than two decimals is refused, not rounded.
+- Flows, rates and depths are above 0. A number that isn't whole hundredths is refused, not rounded.
 - A head's name is one word, and a planting is the rest of its line. Neither depends on case, and
-  plantings are printed in lower case. Two heads can't share a name.
+  plantings are printed as they were typed, in lower case. Two heads can't share a name.
 - To change a head, remove it and add it again.
 - A new head has no zone until `plan`, `regroup`, `move` or `pin` gives it one.
 - A zone has its valve's number, and an emptied zone doesn't renumber the others.
@@ -33,9 +42,10 @@
   a pinned head wouldn't fit are refused.
 - An unplaced head has one reason. If it needs more than the whole supply, that's the one. A reason
   that speaks of its planting's zones, or of matching ones, is given only if there is such a zone.
-- When there are too few valves, the groups with the most heads get them.
 - `plan` suggests `regroup` if that would place more heads.
 - A refused line changes nothing, and the session goes on. A line with a control character is refused.
 - Where an answer is read as a line, anything but yes, y, no or n declines the split and is refused.
   In the terminal's own question, Enter and Ctrl-C decline it.
-- Between commands, blank lines and lines that begin with # are skipped.
+- A designer who types at a terminal is asked there, even if the output goes to a file.
+- Between commands, blank lines and lines that begin with # are skipped. A # later in a line doesn't
+  begin a comment.
