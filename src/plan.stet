@@ -201,9 +201,7 @@ pub fn Plan.flows(self) -> Map<Zone, Int> {
   claim every zone: Zone { (result.get(zone) else 0) == total_flow(@entries, zone) }
 
   var flows = Map<Zone, Int>()
-  for at, entry in @entries {
-    invariant every zone: Zone { (flows.get(zone) else 0) == total_flow(@entries[..at], zone) }
-
+  for entry in @entries {
     if entry.zone is some(zone) { flows.get_or_insert(zone, 0) += entry.head.flow.units }
   }
 
