@@ -5,8 +5,8 @@ part proofs/changes
 import ./limits { Limits }
 import ./placing
 import ./plan {
-  Entry, Head, Misfit, Plan, Zone, fits, has_same_heads, keeps_other_pins, keeps_pins,
-  mixes_nothing, total_flow,
+  Entry, Head, Misfit, Plan, Zone, fits, has_same_heads, is_in_mixed_zone, keeps_other_pins,
+  keeps_pins, mixes_nothing, total_flow,
 }
 
 pub type Refusal =
@@ -41,17 +41,10 @@ pub spec fn moves_only_misfits(before: Plan, after: Plan, picked: [Size]) -> Boo
   }
 }
 
-// Whether each zone with several plantings already watered each of them, or got it from a picked
-// head.
+// Whether each head in a mixed zone was there already, or was picked.
 pub spec fn mixes_only_picked(before: Plan, after: Plan, picked: [Size]) -> Bool {
-  every a in after.entries {
-    every b in after.entries {
-      if a.zone is some(zone) and b.zone == zone and a.head.planting != b.head.planting {
-        before.waters(zone, a.head.planting) or any i, moved in after.entries {
-          picked.has(i) and moved.zone == zone and moved.head.planting == a.head.planting
-        }
-      }
-    }
+  has_same_heads(before, after) and every i, now in after.entries {
+    if is_in_mixed_zone(after, now) { before.entries[i].zone == now.zone or picked.has(i) }
   }
 }
 

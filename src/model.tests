@@ -39,6 +39,10 @@ pub fn Garden.waters(self, zone: Int, planting: Str) -> Bool {
   @members(zone).any(head => head.planting == planting)
 }
 
+pub fn Garden.is_mixed(self, zone: Int) -> Bool {
+  Set.of(@members(zone).map(head => head.planting)).size > 1
+}
+
 pub fn Garden.free_valve(self) -> Int? {
   List.filled_by(@valves, below => below + 1).first_where(valve => @members(valve).is_empty())
 }
@@ -63,10 +67,15 @@ pub fn Garden.keeps_limits(self) -> Bool {
 pub fn Garden.reason(self, head: Head) -> Str? {
   if head.flow > @supply { return "it needs more than the whole supply" }
 
-  own = @zones().filter(zone => @waters(zone, head.planting)).map(zone => @members(zone) + [head])
-  if @free_valve() is not none or own.any(heads => @can_share(heads)) { return none }
+  own = @zones().filter(zone => @waters(zone, head.planting))
+  fitting = own.filter(zone => @can_share(@members(zone) + [head]))
+  if @free_valve() is not none or fitting.any(zone => not @is_mixed(zone)) { return none }
+  if not fitting.is_empty() {
+    return "no valve is free, and it fits only a zone with mixed plantings"
+  }
+
   if own.is_empty() { return "no valve is free, and no zone waters its planting" }
-  if own.any(heads => @rates_match(heads)) {
+  if own.any(zone => @rates_match(@members(zone) + [head])) {
     return "no valve is free, and it would take each matching zone over the supply"
   }
 

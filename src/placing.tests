@@ -92,16 +92,14 @@ fn can_share(zone: [Sample]) -> Bool {
   keeps_limits(zone) and zone.all(a => zone.all(b => a.is_lawn == b.is_lawn))
 }
 
-// Tries every way to add the heads to zones of their planting, or to new ones.
+// Tries every way to add the heads to zones of just their planting, or to new ones.
 fn fewest_zones(samples: [Sample], zones: List<List<Sample>>) -> Int {
   first = samples.first() else return zones.size
   var fewest = fewest_zones(samples[1..], zones + [[first]])
   for at in 0..zones.size {
     var joined = copy zones
     joined[at].push(first)
-    if keeps_limits(joined[at]) and zones[at].any(other => other.is_lawn == first.is_lawn) {
-      fewest = min(fewest, fewest_zones(samples[1..], joined))
-    }
+    if can_share(joined[at]) { fewest = min(fewest, fewest_zones(samples[1..], joined)) }
   }
 
   fewest

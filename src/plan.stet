@@ -84,14 +84,17 @@ pub spec fn keeps_other_pins(before: Plan, after: Plan, picked: [Size]) -> Bool 
   }
 }
 
-// Whether each zone with several plantings already watered all of them.
+// Whether a head shares its zone with another planting.
+pub spec fn is_in_mixed_zone(plan: Plan, entry: Entry) -> Bool {
+  entry.zone is not none and any other in plan.entries {
+    other.zone == entry.zone and other.head.planting != entry.head.planting
+  }
+}
+
+// Whether each head in a mixed zone was there already. So no zone became mixed, either.
 pub spec fn mixes_nothing(before: Plan, after: Plan) -> Bool {
-  every a in after.entries {
-    every b in after.entries {
-      if a.zone is some(zone) and b.zone == zone and a.head.planting != b.head.planting {
-        before.waters(zone, a.head.planting)
-      }
-    }
+  has_same_heads(before, after) and every i, now in after.entries {
+    if is_in_mixed_zone(after, now) { before.entries[i].zone == now.zone }
   }
 }
 

@@ -5,7 +5,7 @@ import ./design { Design }
 import ./dialog { Dialog }
 import ./limits { Limits }
 import ./placing
-import ./plan { Entry, Plan, Zone, keeps_pins, mixes_nothing }
+import ./plan { Entry, Plan, Zone, is_in_mixed_zone, keeps_pins, mixes_nothing }
 import ./regrouping
 import ./report
 import ./splits { splits_nothing }
@@ -43,6 +43,21 @@ spec fn holds_pins(command: Command, before: Plan, after: Plan) -> Bool {
   }
 }
 
+// A head comes into a mixed zone only if it was picked to go there. A split takes the picked heads
+// to a free valve, whatever their plantings.
+spec fn mixes_only_by_hand(command: Command, before: Plan, after: Plan) -> Bool {
+  every i, now in after.entries {
+    if is_in_mixed_zone(after, now) {
+      (any was in before.entries { was.head == now.head and was.zone == now.zone })
+        or match command {
+          :move(_, zone) | :pin(_, zone) => was_picked(i) and now.zone == zone
+          :split(_, _) => was_picked(i) and every was in before.entries { was.zone != now.zone }
+          else => false
+        }
+    }
+  }
+}
+
 // Without a yes, every zone keeps its heads, apart from picked ones that are removed or just moved.
 spec fn asks_before_splitting(before: Plan, after: Plan) -> Bool {
   Dialog.confirm returned true
@@ -68,10 +83,11 @@ pub fn Session.step(edit self) -> Bool {
   // A refused line changes nothing.
   claim if fails { is_unchanged(old self, self) }
 
-  // Whatever a line does, it keeps the rules on heads, pins and splits.
+  // Whatever a line does, it keeps the rules on heads, pins, mixed zones and splits.
   claim is_unchanged(old self, self) or any commands.parse returned some(command) {
     loses_no_head(command, old @design.plan, @design.plan)
       and holds_pins(command, old @design.plan, @design.plan)
+      and mixes_only_by_hand(command, old @design.plan, @design.plan)
       and asks_before_splitting(old @design.plan, @design.plan)
   }
 
@@ -155,6 +171,7 @@ fn Session.run(edit self, command: Command) {
 
   claim loses_no_head(command, old @design.plan, @design.plan)
   claim holds_pins(command, old @design.plan, @design.plan)
+  claim mixes_only_by_hand(command, old @design.plan, @design.plan)
   claim asks_before_splitting(old @design.plan, @design.plan)
 
   // The heads that count as picked are those that the designer gave for this command.

@@ -114,10 +114,7 @@ fn check_choices(fixed: Garden, after: Garden) {
   for at, was in fixed.heads {
     now = after.heads[at]
     if was.zone != 0 { expect now == was }
-    if was.zone == 0 and now.zone != 0 {
-      expect fixed.waters(now.zone, now.planting)
-        or after.members(now.zone).all(other => other.planting == now.planting)
-    }
+    if was.zone == 0 and now.zone != 0 { expect not after.is_mixed(now.zone) }
   }
 }
 
@@ -251,7 +248,15 @@ fn Run.regroup(edit self) -> Int {
 
   after = with_moves(@garden, reply)
   heads = @garden.heads.map(head => if head.is_pinned { head } else { Head { ..head, zone: 0 } })
-  check_choices(Garden { ..@garden, heads }, after)
+  pins = Garden { ..@garden, heads }
+
+  // An unpinned head may stay where it is beside a pinned head of its planting, mixed zone or not.
+  var fixed = copy pins
+  for at, was in @garden.heads {
+    if after.heads[at] == was and pins.waters(was.zone, was.planting) { fixed.heads[at] = was }
+  }
+
+  check_choices(fixed, after)
   expect after.members(0).all(head => after.reason(head) is not none)
 
   gain = @garden.members(0).size - after.members(0).size
@@ -307,22 +312,39 @@ fn Run.do_step(edit self, step: Step, answer: Answer) {
 // A step, the answer to any question, and whether to print the plan afterward.
 data Turn { step: Step, answer: Answer, prints_plan: Bool }
 
-test "a session does just what the rules say" (
-  first_heads: [Sprinkler; 5],
-  first_turns: [Turn; 6],
-  more_turns: List<Turn>,
-) with scenarios {
+// Starts a session with these heads, and takes the turns.
+fn check_session(heads: [Sprinkler], turns: [Turn]) {
   scenarios.run(main.main, autostart: false, () => {
     var run = Run { process: start_command(""), garden: Garden { supply: 1000, valves: 3 } }
     expect run.send("supply 10\nvalves 3") == Reply {}
-    for at, sprinkler in first_heads { run.add(Name.all[at], sprinkler) }
-    run.plan()
+    for at, sprinkler in heads { run.add(Name.all[at], sprinkler) }
 
-    for turn in first_turns[..] + more_turns {
+    for turn in turns {
       run.do_step(turn.step, turn.answer)
       if turn.prints_plan { run.plan() }
     }
 
     run.plan()
   })
+}
+
+test "a session does just what the rules say" (
+  first_heads: [Sprinkler; 5],
+  first_turns: [Turn; 6],
+  more_turns: List<Turn>,
+) with scenarios {
+  plan = Turn { step: :plan, answer: :no, prints_plan: false }
+  check_session(first_heads, [plan] + first_turns[..] + more_turns)
+}
+
+// Random steps seldom mix a zone that has room to spare.
+test "a session that begins by mixing a zone does just what the rules say" (
+  is_pinned: Bool,
+  other_heads: [Sprinkler; 4],
+  turns: [Turn; 6],
+) with scenarios {
+  pair = Planting.all.map(planting => Sprinkler { flow: 0, rate: 2, planting })
+  step: Step = if is_pinned { :pin(:two(:a, :b), 1) } else { :move(:two(:a, :b), 1) }
+  mix = Turn { step, answer: :no, prints_plan: true }
+  check_session(pair + other_heads[..], [mix] + turns[..])
 }
