@@ -3,11 +3,8 @@
 ## Open questions about the spec
 - **Is the tolerance a percentage or a rate?** Both are accepted, and the unit has to be written. A
   percentage is of the zone's lowest rate, which is the stricter reading.
-- **May a zone water two plantings?** The spec's rules don't forbid it. The program never mixes
-  plantings by itself, even if that leaves a head unplaced, but the designer may mix them by hand.
-  The program may then add more heads of either planting to that zone, even with a valve free. The
-  zone runs for its thirstiest planting, so lawn that needs 0.50 in gets 2.00 in beside roses that
-  need that, and the plan shows only the targets. It could add no heads to a mixed zone instead.
+- **May `split` take heads of two plantings to one free valve?** Only `move` and `pin` bring a head
+  into a mixed zone, but a free valve isn't one, and the designer picked those heads. So it may.
 - **Which heads go dry when there are too few valves?** The program groups all the heads, and the
   groups with the most heads get the valves. That may not place the most heads: on one valve of
   10 gpm, with three heads of 7 gpm and three of 3, it places two, where three would fit. It could
@@ -21,13 +18,14 @@
 - **Should a plan be saved?** The spec doesn't ask for it, so the program uses no files.
 
 ## Rules that must always hold
-1. Every head that I entered is in exactly one zone, or is listed as unplaced with a true reason.
+1. Every head that I entered is in exactly one zone, or is listed with the one reason that's true of it.
 2. No zone draws more than my supply.
 3. A zone's highest and lowest precipitation rates are within my tolerance of each other.
 4. The plan never uses a valve that my controller doesn't have.
 5. No zone is split unless I say yes.
 6. A head that I pinned stays in its zone until I unpin it, pin it elsewhere or remove it.
 7. A zone's run time is the fewest whole minutes that give each of its heads the target depth.
+8. A head comes into a mixed zone only if I picked it to go there.
 
 ## Other rules
 - Flows, rates and depths are above 0. A number that isn't whole hundredths is refused, not rounded.
@@ -42,6 +40,10 @@
   a pinned head wouldn't fit are refused.
 - An unplaced head has one reason. If it needs more than the whole supply, that's the one. A reason
   that speaks of its planting's zones, or of matching ones, is given only if there is such a zone.
+- If no valve is free, and a head would fit some of its planting's zones, but only mixed ones, that's
+  its reason. For the other reasons, mixed zones count among its planting's zones.
+- `regroup` takes the unpinned heads out of a mixed zone, and the zone takes heads again if that leaves
+  it one planting. But where the pins alone keep it mixed, the heads of their plantings stay.
 - `plan` suggests `regroup` if that would place more heads.
 - A refused line changes nothing, and the session goes on. A line with a control character is refused.
 - Where an answer is read as a line, anything but yes, y, no or n declines the split and is refused.

@@ -60,3 +60,24 @@ test "a split takes part of one zone to a free valve" {
   expect split(garden(), [2, 3], 2) fails :whole_zone(2)
   expect split(split(garden(), [3], 2), [0], 1) fails :no_free_valve
 }
+
+test "a picked head may join a mixed zone, and a head that it pushes out may not" {
+  heads = [
+    (head("a", 1), 1),
+    (head("rose", 1, 1, "roses"), 1),
+    (head("b", 6), 2),
+    (head("c", 6), 0),
+  ]
+  expect zones_of(move(plan_of(small, heads), [3], 1)) == [1, 1, 2, 1]
+  expect zones_of(move(plan_of(small, heads), [3], 2)) == [1, 1, 3, 2]
+}
+
+test "a zone that a move leaves with one planting takes the head that's pushed out" {
+  heads = [(head("a", 1), 1), (head("rose", 5, 1, "roses"), 1), (head("b", 6), 2)]
+  expect zones_of(move(plan_of(small, heads), [1], 2)) == [1, 2, 1]
+}
+
+test "picked heads of two plantings may be split off together" {
+  heads = [(head("a", 1), 1), (head("rose", 1, 1, "roses"), 1), (head("b", 1), 1)]
+  expect zones_of(split(plan_of(small, heads), [0, 1], 1)) == [2, 2, 1]
+}

@@ -3,7 +3,7 @@ import ./limits { is_within }
 import ./packing { Bin }
 import ./plan { Entry, Head, Plan, Zone, fits, has_matching_rates, mixes_nothing, total_flow }
 
-pub type Reason = over_supply | no_valve | rate_mismatch | zones_full
+pub type Reason = over_supply | no_valve | rate_mismatch | zones_full | only_mixed
 pub type Placement = zone(Zone) | unplaced(Reason)
 
 spec fn has_no_free_valve(plan: Plan) -> Bool {
@@ -13,6 +13,18 @@ spec fn has_no_free_valve(plan: Plan) -> Bool {
 // Whether the zone waters the head's planting, at rates that match the head's.
 pub spec fn is_match(plan: Plan, zone: Zone, head: Head) -> Bool {
   plan.waters(zone, head.planting) and has_matching_rates(plan.limits, plan.entries, zone, head)
+}
+
+// Whether the zone has no head of any other planting. That's so of a free valve too.
+pub spec fn has_only(plan: Plan, zone: Zone, planting: Str) -> Bool {
+  every entry in plan.entries {
+    if entry.zone == zone { entry.head.planting == planting }
+  }
+}
+
+// Whether the zone waters the head's planting, and could take the head within the limits.
+pub spec fn is_fit(plan: Plan, zone: Zone, head: Head) -> Bool {
+  plan.waters(zone, head.planting) and fits(plan.limits, plan.entries, zone, head)
 }
 
 // What each reason tells the designer. A reason that speaks of some zones needs there to be one.
@@ -29,6 +41,11 @@ pub spec fn is_true(reason: Reason, plan: Plan, head: Head) -> Bool {
         total_flow(plan.entries, zone) + head.flow.units > plan.limits.supply.units
       }
     }
+    :only_mixed => needs_a_valve
+      and (any zone: Zone { is_fit(plan, zone, head) })
+      and every zone: Zone {
+        not (is_fit(plan, zone, head) and has_only(plan, zone, head.planting))
+      }
   }
 }
 
@@ -38,10 +55,9 @@ pub proof fn has_one_reason(plan: Plan, head: Head, first: Reason, second: Reaso
   claim first == second
 }
 
-// Whether the head could join this zone, without breaking a limit or adding a planting to it.
+// Whether the head could join this zone, without breaking a limit or sharing with another planting.
 pub spec fn has_room(plan: Plan, zone: Zone, head: Head) -> Bool {
-  fits(plan.limits, plan.entries, zone, head)
-    and (plan.waters(zone, head.planting) or not plan.is_in_use(zone))
+  fits(plan.limits, plan.entries, zone, head) and has_only(plan, zone, head.planting)
 }
 
 // Whatever the reason, a head isn't left dry while there's room for it.
@@ -50,7 +66,7 @@ pub proof fn has_no_room(plan: Plan, head: Head, reason: Reason) {
   claim every zone: Zone { not has_room(plan, zone, head) }
 }
 
-// Returns the first zone of the head's planting that it fits, or else a free valve.
+// Returns the first zone of just the head's planting that it fits, or else a free valve.
 pub fn find_zone(plan: Plan, head: Head) -> Placement {
   claim match result {
     :zone(zone) => has_room(plan, zone, head)
@@ -65,10 +81,20 @@ pub fn find_zone(plan: Plan, head: Head) -> Placement {
   flows = plan.flows()
 
   matching = candidates.keys().filter(zone => not clashing.has(zone))
+  prove every zone: Zone { matching.has(zone) == is_match(plan, zone, head) }
+
   most_flow = plan.limits.supply.units - head.flow.units
-  if matching.filter(zone => flows[zone] <= most_flow).min() is some(zone) { return :zone(zone) }
+  fitting = matching.filter(zone => flows[zone] <= most_flow)
+  prove every zone: Zone { fitting.has(zone) == is_fit(plan, zone, head) }
+
+  if not fitting.is_empty() {
+    shared = plan.zones_with(other => other.planting != head.planting)
+    if fitting.filter(zone => not shared.has(zone)).min() is some(zone) { return :zone(zone) }
+  }
+
   if plan.free_valve() is some(zone) { return :zone(zone) }
 
+  if not fitting.is_empty() { return :unplaced(:only_mixed) }
   if candidates.is_empty() { return :unplaced(:no_valve) }
   :unplaced(if matching.is_empty() { :rate_mismatch } else { :zones_full })
 }
@@ -114,11 +140,8 @@ fn bin_for(plan: Plan, zone: Zone) -> Bin {
 
 // Puts heads that are known to fit into a zone.
 pub fn put_all(edit plan: Plan, indexes: [Size], zone: Zone) {
-  proved require (not plan.is_in_use(zone) and is_one_planting(plan, indexes))
-    or every i in indexes {
-      i < plan.entries.size and plan.waters(zone, plan.entries[i].head.planting)
-    }
-
+  proved require is_one_planting(plan, indexes)
+  proved require every i in indexes { has_only(plan, zone, plan.entries[i].head.planting) }
   claim only_places(old plan, plan) and leaves_others(old plan, plan, indexes)
   claim mixes_nothing(old plan, plan)
 
@@ -127,7 +150,7 @@ pub fn put_all(edit plan: Plan, indexes: [Size], zone: Zone) {
   }
 }
 
-// Puts what the search can of these heads in the zones that are in use, and returns its new zones.
+// Puts what the search can of these heads in the zones of one planting, and returns its new zones.
 fn pack(edit plan: Plan, indexes: [Size]) -> List<List<Size>> {
   require every index in indexes { index < plan.entries.size }
   claim only_places(old plan, plan) and leaves_others(old plan, plan, indexes)
@@ -141,7 +164,7 @@ fn pack(edit plan: Plan, indexes: [Size]) -> List<List<Size>> {
       and plan.entries[index].head.flow <= plan.limits.supply
   )
   heads = waiting.map(index => plan.entries[index].head)
-  zones = plan.zones()
+  zones = plan.zones().filter(zone => not plan.is_mixed(zone))
   var groups = packing.pack(heads, zones.map(zone => bin_for(plan, zone)), plan.limits)
     .map(members => members.map(member => waiting[member]))
 

@@ -58,6 +58,17 @@ test "a head whose group got no valve takes the room that's left in another zone
 
 test "the room in a zone goes to the head that can go nowhere else" {
   // The first two can share the free valve, and only zone 1 is left for the last.
+  var plan = plan_of(Limits { ..small, valves: 2 }, [
+    (head("a", 5, 0.92), 0),
+    (head("b", 5, 0.92), 0),
+    (head("fast", 1, 1.09), 0),
+    (head("old", 2), 1),
+  ])
+  place_all(edit plan)
+  expect zones_of(plan) == [2, 2, 1, 1]
+}
+
+test "the room in a mixed zone goes to no head, even one that can go nowhere else" {
   last = each(head("fast", 1, 1.09), head("rose", 4, 1, "roses"))
   var plan = plan_of(Limits { ..small, valves: 2 }, [
     (head("a", 5, 0.92), 0),
@@ -67,7 +78,17 @@ test "the room in a zone goes to the head that can go nowhere else" {
     (head("old rose", 1, 1, "roses"), 1),
   ])
   place_all(edit plan)
-  expect zones_of(plan) == [2, 2, 1, 1, 1]
+  expect zones_of(plan) == [2, 2, 0, 1, 1]
+  expect find_zone(plan, last) == :unplaced(:only_mixed)
+}
+
+test "a mixed zone is passed over for a later one, and counts among its plantings' zones" {
+  heads = [(head("a", 1), 1), (head("rose", 1, 1, "roses"), 1), (head("b", 8), 2)]
+  plan = plan_of(Limits { ..small, valves: 2 }, heads)
+  expect find_zone(plan, head("c", 2)) == :zone(2)
+  expect find_zone(plan, head("c", 8)) == :unplaced(:only_mixed)
+  expect find_zone(plan, head("c", 8.01, 1, "roses")) == :unplaced(:zones_full)
+  expect find_zone(plan, head("c", 1, 1.11, "roses")) == :unplaced(:rate_mismatch)
 }
 
 // A head in whole gallons per minute and hundredths of an inch per hour.

@@ -165,6 +165,13 @@ pub fn Plan.waters(self, zone: Zone, planting: Str) -> Bool {
   @entries.any(entry => entry.zone == zone and entry.head.planting == planting)
 }
 
+pub fn Plan.is_mixed(self, zone: Zone) -> Bool {
+  claim result == any entry in @entries { entry.zone == zone and is_in_mixed_zone(self, entry) }
+
+  first = @entries.first_where(entry => entry.zone == zone) else return false
+  @entries.any(entry => entry.zone == zone and entry.head.planting != first.head.planting)
+}
+
 // Returns the lowest valve that has no heads.
 pub fn Plan.free_valve(self) -> Zone? {
   claim if result is some(zone) { zone <= @limits.valves and not @is_in_use(zone) }

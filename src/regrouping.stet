@@ -14,6 +14,26 @@ fn pins_only(plan: Plan) -> Plan {
   lifted
 }
 
+// Returns the plan that a regrouping builds on. That's the pins, and in a zone that they keep
+// mixed, the other heads of their plantings too. The search couldn't put those back, and no other
+// head could use their room.
+fn starting_point(plan: Plan) -> Plan {
+  claim result.limits == plan.limits and keeps_pins(plan, result)
+  claim every i, entry in result.entries { entry.zone is none or entry == plan.entries[i] }
+
+  pins = pins_only(plan)
+  mixed = Set.of(pins.zones().filter(zone => pins.is_mixed(zone)))
+
+  var lifted = copy plan
+  for index, entry in plan.entries {
+    stays = entry.is_pinned
+      or (entry.zone is some(zone) and mixed.has(zone) and pins.waters(zone, entry.head.planting))
+    if not stays { lifted.lift(index) }
+  }
+
+  lifted
+}
+
 // Returns the valve that the most of these heads were on before, of those that are still free.
 fn former_valve(before: Plan, after: Plan, members: [Size]) -> Zone? {
   valves = members.filter_map(index => before.entries[index].zone)
@@ -22,8 +42,8 @@ fn former_valve(before: Plan, after: Plan, members: [Size]) -> Zone? {
     .max_by(valve => valves.count(each => each == valve))
 }
 
-// Copies the zones of `fresh` into `after`, which has only the pins. A zone keeps the valve that
-// its heads had before where it can, so that few heads move.
+// Copies the zones of `fresh` into `after`, which is its starting point. A zone keeps the valve
+// that its heads had before where it can, so that few heads move.
 fn copy_zones(before: Plan, fresh: Plan, edit after: Plan) {
   proved require only_places(after, fresh) and mixes_nothing(after, fresh)
   claim only_places(old after, after) and mixes_nothing(old after, after)
@@ -31,6 +51,8 @@ fn copy_zones(before: Plan, fresh: Plan, edit after: Plan) {
   pinned_zones = after.zones()
   var without_valve = List<List<Size>>()
   for zone in fresh.zones() {
+    if fresh.is_mixed(zone) { continue }  // It gained no heads.
+
     members = fresh.indexes_where(entry => entry.zone == zone and not entry.is_pinned)
     valve: Zone? = if pinned_zones.has(zone) { zone } else { former_valve(before, after, members) }
     if valve is some(kept) {
@@ -57,7 +79,7 @@ pub fn regroup(plan: Plan) -> Plan? {
   claim if result is some(after) { mixes_nothing(plan, after) }
   claim if result is some(after) { improves(plan, after) }
 
-  var after = pins_only(plan), fresh = pins_only(plan)
+  var after = starting_point(plan), fresh = copy after
   placing.place_all(edit fresh)
   copy_zones(plan, fresh, edit after)
 

@@ -28,3 +28,29 @@ test "it leaves alone a plan that it can't better" {
   expect regroup(plan_of(Limits { ..small, valves: each(1, 2) }, mixed)) is none
   expect regroup(Plan(small)) is none
 }
+
+// Zone 1 is mixed, and zones 2 and 3 could be one.
+fn with_mixed_zone(third_planting: Str) -> Plan {
+  plan_of(Limits { ..small, valves: 4 }, [
+    (head("a", 1), 1),
+    (head("rose", 1, 1, "roses"), 1),
+    (head("third", 1, 1, third_planting), 1),
+    (head("b", 5), 2),
+    (head("c", 5), 3),
+  ])
+}
+
+test "a head stays in a zone that pins keep mixed, and no other comes in" {
+  expect regrouped_zones(changes.pin(with_mixed_zone("lawn"), [0, 1], 1)) == [1, 1, 1, 2, 2]
+}
+
+test "a head leaves a mixed zone if no pinned head there has its planting" {
+  var plan = changes.pin(with_mixed_zone("vines"), [0, 1], 1)
+  plan.add(head("vine", 1, 1, "vines"))
+  expect regrouped_zones(plan) == [1, 1, 3, 2, 2, 3]
+}
+
+test "a zone takes heads again once the regrouping leaves it one planting" {
+  heads = [(head("a", 1), 1), (head("rose", 1, 1, "roses"), 1), (head("b", 1), 0)]
+  expect regrouped_zones(changes.pin(plan_of(small, heads), [0], 1)) == [1, 2, 1]
+}

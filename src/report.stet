@@ -19,6 +19,7 @@ table describe_reason(reason: Reason) -> Str {
   :no_valve      => "no valve is free, and no zone waters its planting"
   :rate_mismatch => "no valve is free, and its rate matches no zone of its planting"
   :zones_full    => "no valve is free, and it would take each matching zone over the supply"
+  :only_mixed    => "no valve is free, and it fits only a zone with mixed plantings"
 }
 
 fn name_and_pin(entry: Entry) -> Text {
