@@ -1,5 +1,5 @@
-// Searches for the way to pack heads that needs the fewest new zones. It only proposes: Plan
-// decides whether each head really fits.
+// Searches for the way to pack one planting's heads that needs the fewest new zones. It only
+// proposes: Plan decides whether each head really fits.
 import ./limits { Amount, Limits, Rate, Tolerance }
 import ./plan { Head }
 
@@ -7,18 +7,15 @@ import ./plan { Head }
 // has looked at this many bins. It counts work and not time, so the same input gets the same plan.
 const max_looks = 2_000_000
 
-// All that the search needs to know of a zone: its spare flow, its range of rates, and what it
-// waters.
-pub data Bin { room: Amount, low: Rate, high: Rate, plantings: Frozen<List<Text>> }
+// All that the search needs to know of a zone: its spare flow, and its range of rates.
+pub data Bin { room: Amount, low: Rate, high: Rate }
 
 fn Bin.accepts(self, head: Head, tolerance: Tolerance) -> Bool {
-  head.flow <= @room
-    and tolerance.allows(min(@low, head.rate), max(@high, head.rate))
-    and @plantings.has(head.planting)
+  head.flow <= @room and tolerance.allows(min(@low, head.rate), max(@high, head.rate))
 }
 
 fn Bin.plus(self, head: Head) -> Bin {
-  Bin { ..self, room: @room - head.flow, low: min(@low, head.rate), high: max(@high, head.rate) }
+  Bin { room: @room - head.flow, low: min(@low, head.rate), high: max(@high, head.rate) }
 }
 
 // The bin that a head went into, and what it was before, which is none if the head opened it.
@@ -42,8 +39,7 @@ fn Search.advance(edit self, head: Head, first: Size, max_bins: Int) -> Bool {
 
   if @bins.size == max_bins { return false }
   @steps.push(Step { bin: @bins.size, was: none })
-  plantings = Frozen<List<Text>>.of([head.planting])
-  @bins.push(Bin { room: @limits.supply - head.flow, low: head.rate, high: head.rate, plantings })
+  @bins.push(Bin { room: @limits.supply - head.flow, low: head.rate, high: head.rate })
   true
 }
 
@@ -84,9 +80,7 @@ fn search(
   }
 }
 
-fn are_alike(a: Head, b: Head) -> Bool {
-  a.flow == b.flow and a.rate == b.rate and a.planting == b.planting
-}
+fn are_alike(a: Head, b: Head) -> Bool { a.flow == b.flow and a.rate == b.rate }
 
 // Searches two orders. The first does well where rates decide the zones, and the second where flows
 // do.
@@ -106,18 +100,15 @@ fn best_packing(
 }
 
 // Returns the indexes of the heads, in families: two heads of different families never share a new
-// bin, since their plantings differ or there's too wide a gap between their rates.
+// bin, since there's too wide a gap between their rates.
 fn families(heads: [Head], tolerance: Tolerance) -> List<List<Size>> {
   indexes: List<Size> = List.filled_by(heads.size, index => index)
-  var found = List<List<Size>>()
-  for _, members in indexes.group_by(index => heads[index].planting) {
-    var previous: Rate? = none
-    for index in members.sorted_by(member => heads[member].rate.units) {
-      rate = heads[index].rate
-      if not (previous is some(below) and tolerance.allows(below, rate)) { found.push([]) }
-      found[found.size - 1].push(index)
-      previous = rate
-    }
+  var found = List<List<Size>>(), previous: Rate? = none
+  for index in indexes.sorted_by(member => heads[member].rate.units) {
+    rate = heads[index].rate
+    if not (previous is some(below) and tolerance.allows(below, rate)) { found.push([]) }
+    found[found.size - 1].push(index)
+    previous = rate
   }
 
   found

@@ -6,11 +6,7 @@ test "it finds the packing that taking the largest head first misses" {
 }
 
 test "it fills open bins before it adds one" {
-  plantings = Frozen<List<Text>>.of(["lawn"])
-  open = [
-    Bin { room: 5, low: 1, high: 1, plantings },
-    Bin { room: 4, low: 1, high: 1.05, plantings },
-  ]
+  open = [Bin { room: 5, low: 1, high: 1 }, Bin { room: 4, low: 1, high: 1.05 }]
   expect pack([head("a", 4), head("b", 3), head("c", 2)], open, small) == [[1, 2], [0]]
   expect pack([head("a", 1, 1.11)], open, small) == [[], [], [0]]
   expect pack([], open, small) == [[], []]

@@ -124,18 +124,16 @@ pub spec fn is_one_planting(plan: Plan, indexes: [Size]) -> Bool {
   }
 }
 
-fn share_a_planting(plan: Plan, indexes: [Size]) -> Bool {
-  require every index in indexes { index < plan.entries.size }
-  claim result == is_one_planting(plan, indexes)
-
-  indexes.all(index => plan.entries[index].head.planting == plan.entries[indexes[0]].head.planting)
+// Whether each group has only heads from `indexes`, all of one planting.
+spec fn are_groups_of(plan: Plan, groups: [List<Size>], indexes: [Size]) -> Bool {
+  every group in groups {
+    is_one_planting(plan, group) and every i in group { indexes.has(i) }
+  }
 }
 
 fn bin_for(plan: Plan, zone: Zone) -> Bin {
   (low, high) = plan.rate_range(zone)
-  members = plan.entries.filter(entry => entry.zone == zone)
-  plantings = Frozen.of(Set.of(members.map(entry => entry.head.planting)).keys())
-  Bin { room: plan.limits.supply - plan.flow(zone), low, high, plantings }
+  Bin { room: plan.limits.supply - plan.flow(zone), low, high }
 }
 
 // Puts heads that are known to fit into a zone.
@@ -150,38 +148,45 @@ pub fn put_all(edit plan: Plan, indexes: [Size], zone: Zone) {
   }
 }
 
-// Puts what the search can of these heads in the zones of one planting, and returns its new zones.
+// Puts what the search can of one planting's heads in the zones of just that planting, and returns
+// its new zones. The search sees no other heads or zones, so no slip in it can mix plantings.
+fn pack_planting(edit plan: Plan, planting: Str, indexes: [Size]) -> List<List<Size>> {
+  proved require every i in indexes {
+    i < plan.entries.size and plan.entries[i].head.planting == planting
+  }
+
+  claim only_places(old plan, plan) and leaves_others(old plan, plan, indexes)
+  claim mixes_nothing(old plan, plan)
+  claim are_groups_of(plan, result, indexes)
+
+  heads = indexes.map(index => plan.entries[index].head)
+  watered = plan.zones_with(head => head.planting == planting)
+  zones = watered.keys().filter(zone => not plan.is_mixed(zone)).sorted()
+  var groups = packing.pack(heads, zones.map(zone => bin_for(plan, zone)), plan.limits)
+    .map(members => members.map(member => indexes[member]))
+
+  for at, zone in zones { put_all(edit plan, groups[at], zone) }
+  groups.split_off(zones.size)
+}
+
+// Does that for each planting of the heads that could be placed.
 fn pack(edit plan: Plan, indexes: [Size]) -> List<List<Size>> {
   require every index in indexes { index < plan.entries.size }
   claim only_places(old plan, plan) and leaves_others(old plan, plan, indexes)
   claim mixes_nothing(old plan, plan)
-  claim every group in result {
-    is_one_planting(plan, group) and every i in group { indexes.has(i) }
-  }
+  claim are_groups_of(plan, result, indexes)
 
   waiting = indexes.filter(
     index => plan.entries[index].zone is none
       and plan.entries[index].head.flow <= plan.limits.supply
   )
-  heads = waiting.map(index => plan.entries[index].head)
-  zones = plan.zones().filter(zone => not plan.is_mixed(zone))
-  var groups = packing.pack(heads, zones.map(zone => bin_for(plan, zone)), plan.limits)
-    .map(members => members.map(member => waiting[member]))
 
-  for at, zone in zones {
-    if not groups[at].all(index => plan.waters(zone, plan.entries[index].head.planting)) {
-      panic("the search adds no planting to a zone")
-    }
-
-    put_all(edit plan, groups[at], zone)
+  var groups = List<List<Size>>()
+  for planting, members in waiting.group_by(index => plan.entries[index].head.planting) {
+    groups.append(pack_planting(edit plan, planting, members))
   }
 
-  new_zones = groups.split_off(zones.size)
-  if not new_zones.all(group => share_a_planting(plan, group)) {
-    panic("the search gives a new zone one planting")
-  }
-
-  new_zones
+  groups
 }
 
 // Gives each group a free valve. If there are too few, those with the most heads get them.
