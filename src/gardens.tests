@@ -174,3 +174,62 @@ test "regroup adds no head to a mixed zone, which takes heads again once it has 
     """
   check_session(lines, printed)
 }
+
+test "a depth that no head uses is listed under the plan" with scenarios {
+  lines = """
+    supply 10
+    valves 4
+    depth 3 rose
+    depth 1 in
+    depth 2 Rose
+    depth 0.75 orchard
+    head l1 2 1 lawn
+    head r1 1 1 roses
+    head o1 14 1 orchard
+    plan
+    """
+  printed = """
+    Supply 10.00 gpm, 4 valves, rates within 10%.
+    Zone 1: 2.00 gpm, 1.00 to 1.00 in/h, run 30 min
+      lawn (0.50 in): l1
+    Zone 2: 1.00 gpm, 1.00 to 1.00 in/h, run 30 min
+      roses (0.50 in): r1
+    Couldn't be placed:
+      o1 (14.00 gpm, 1.00 in/h, orchard): it needs more than the whole supply
+    2 of 3 heads placed, on 2 valves.
+    No head waters "rose", so its depth of 2.00 in isn't used.
+    No head waters "in", so its depth of 1.00 in isn't used.
+    """
+  check_session(lines, printed)
+}
+
+test "a depth whose last head was removed is listed, before the hint to regroup" with scenarios {
+  lines = """
+    supply 10
+    valves 2
+    depth 1 vines
+    head a 2 1 lawn
+    head b 2 1 lawn
+    head v1 1 1 vines
+    move a to 1
+    move b to 2
+    remove v1
+    head r1 1 1 roses
+    plan
+    """
+  printed = """
+    a: no zone -> zone 1
+    b: no zone -> zone 2
+    Supply 10.00 gpm, 2 valves, rates within 10%.
+    Zone 1: 2.00 gpm, 1.00 to 1.00 in/h, run 30 min
+      lawn (0.50 in): a
+    Zone 2: 2.00 gpm, 1.00 to 1.00 in/h, run 30 min
+      lawn (0.50 in): b
+    Couldn't be placed:
+      r1 (1.00 gpm, 1.00 in/h, roses): no valve is free, and no zone waters its planting
+    2 of 3 heads placed, on 2 valves.
+    No head waters "vines", so its depth of 1.00 in isn't used.
+    Type regroup to place 1 more.
+    """
+  check_session(lines, printed)
+}
