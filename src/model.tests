@@ -16,7 +16,7 @@ pub data Garden {
   valves: Int,
   tolerance: Tolerance = :percent(10),
   depth: Int = 50,
-  own_depths: Map<Text, Int> = Map(),
+  own_depths: Map<Text, Int> = Map(),  // in the order that the plantings got them
   heads: List<Head> = [],
 }
 
@@ -160,5 +160,12 @@ pub fn Garden.printed(self) -> Text {
 
   heads = @heads.size.with_noun("head", "heads")
   used = @zones().size.with_noun("valve", "valves")
-  text + "{@heads.size - unplaced.size} of {heads} placed, on {used}.\n"
+  text.add("{@heads.size - unplaced.size} of {heads} placed, on {used}.\n")
+  for planting, depth in @own_depths {
+    if @heads.all(head => head.planting != planting) {
+      text.add("No head waters \"{planting}\", so its depth of {decimal(depth)} in isn't used.\n")
+    }
+  }
+
+  text
 }

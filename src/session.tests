@@ -9,6 +9,7 @@ import ./model { Garden, Head, Tolerance, decimal }
 // There are few of each value, so that steps often collide.
 type Name = a | b | c | d | e | f | g
 type Planting = lawn | roses
+type DepthName = lawn | roses | rose | vines
 type Valve = Int where 1 <= it <= 4
 type Level = Int where 0 <= it <= 4
 type Position = Int where 0 <= it <= 6
@@ -29,7 +30,7 @@ type Step =
   | valves(Valve)
   | percent(Level)
   | spread(Level)
-  | depth(Level, Planting?)
+  | depth(Level, DepthName?)
   | regroup
   | plan
   | stray_yes
@@ -198,7 +199,7 @@ fn Run.add(edit self, name: Name, sprinkler: Sprinkler) {
   }
 }
 
-fn Run.set_depth(edit self, depth: Int, planting: Planting?) {
+fn Run.set_depth(edit self, depth: Int, planting: DepthName?) {
   expect @send("depth {decimal(depth)} {planting?.name.upper_ascii() else ""}") == Reply {}
   if planting is some(own) { @garden.own_depths[own.name] = depth } else { @garden.depth = depth }
 }
