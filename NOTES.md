@@ -9,9 +9,6 @@
   groups with the most heads get the valves. That may not place the most heads: on one valve of
   10 gpm, with three heads of 7 gpm and three of 3, it places two, where three would fit. It could
   search for the most heads or the most flow instead, or go by a priority that the designer gives.
-- **Should it warn of a depth that no head uses?** A depth may come before its planting's heads, so
-  any planting is accepted. `depth 1 in` sets the depth of a planting called "in", and `depth 1 rose`
-  does nothing for "roses". The plan shows the depths that it used, and could list the others too.
 - **Is there one target depth?** There's one for the whole plan, and a planting may have its own.
 - **What counts as a split?** Any head leaving its zone without having been picked, and any part of
   a zone going to a valve that was free. Moving picked heads to a zone that's in use is just a move.
@@ -26,6 +23,7 @@
 6. A head that I pinned stays in its zone until I unpin it, pin it elsewhere or remove it.
 7. A zone's run time is the fewest whole minutes that give each of its heads the target depth.
 8. A head comes into a mixed zone only if I picked it to go there.
+9. A planting's own depth either applies to some head or is listed under the plan.
 
 ## Other rules
 - Flows, rates and depths are above 0. A number that isn't whole hundredths is refused, not rounded.
@@ -44,6 +42,10 @@
   its reason. For the other reasons, mixed zones count among its planting's zones.
 - `regroup` takes the unpinned heads out of a mixed zone, and the zone takes heads again if that leaves
   it one planting. But where the pins alone keep it mixed, the heads of their plantings stay.
+- Unused depths are listed after the count of placed heads, and before any hint to regroup. An
+  unplaced head counts as using its depth. They're in the order that the plantings got their depths,
+  and a changed depth keeps its place. Each planting is shown as in its latest `depth` line, in lower
+  case. They don't change the exit code.
 - `plan` suggests `regroup` if that would place more heads.
 - A refused line changes nothing, and the session goes on. A line with a control character is refused.
 - Where an answer is read as a line, anything but yes, y, no or n declines the split and is refused.

@@ -2,7 +2,7 @@
 import unicode
 import ./limits { Amount, Flow, NonNegative, Positive, Tolerance, ValveCount }
 import ./plan { Head, Zone }
-import ./watering { Depth }
+import ./watering { Depth, OwnDepth }
 
 // A line that can't be carried out. It has changed nothing.
 pub data Mistake { message: Text }
@@ -12,7 +12,8 @@ pub type Command =
   | set_supply(Flow)
   | set_valves(ValveCount)
   | set_tolerance(Tolerance)
-  | set_depth(depth: Depth, planting: Text?)
+  | set_depth(Depth)
+  | set_own_depth(planting: Text, own: OwnDepth)
   | add_head(Head)
   | remove(names: List<Text>)
   | show_plan
@@ -74,6 +75,8 @@ fn parse_tolerance(text: Str) -> Tolerance? {
 // "Back  Lawn" and "back lawn" are the same planting.
 fn parse_planting(words: [Str]) -> Text { unicode.name_key(words.join(" ")) }
 
+fn parse_planting_name(words: [Str]) -> Text { unicode.lower(words.join(" ")) }
+
 fn parse_names(words: [Str]) -> List<Text> { words.map(word => "{word}") }
 
 // Reads "[HEAD...] to ZONE".
@@ -97,7 +100,9 @@ fn parse_operands(verb: Verb, words: [Str]) -> Command? {
     :tolerance => :set_tolerance(try parse_tolerance(words.join(" ")))
     :depth => {
       depth = parse_positive(try words.first(), "the depth")
-      :set_depth(depth, if words.size > 1 { parse_planting(words[1..]) } else { none })
+      if words.size == 1 { return :set_depth(depth) }
+      own = OwnDepth { depth, planting_name: parse_planting_name(words[1..]) }
+      :set_own_depth(parse_planting(words[1..]), own)
     }
     :head => {
       [name, flow, rate, _, ..] = words else return none
@@ -106,7 +111,7 @@ fn parse_operands(verb: Verb, words: [Str]) -> Command? {
         flow: parse_positive(flow, "the flow"),
         rate: parse_positive(rate, "the precipitation rate"),
         planting: parse_planting(words[3..]),
-        planting_name: unicode.lower(words[3..].join(" ")),
+        planting_name: parse_planting_name(words[3..]),
       })
     }
     :remove => :remove(parse_names(words))

@@ -9,8 +9,9 @@ test "settings" {
   expect parse("tolerance 7.5%") == :set_tolerance(:percent(7.50))
   expect parse("tolerance 0 %") == :set_tolerance(:percent(0))
   expect parse("tolerance 0.2 in/h") == :set_tolerance(:inches_per_hour(0.20))
-  expect parse("depth .75") == :set_depth(0.75, none)
-  expect parse("depth 1 Rose  Bed") == :set_depth(1, "rose bed")
+  expect parse("depth .75") == :set_depth(0.75)
+  expect parse("depth 1 Rose  Bed")
+    == :set_own_depth("rose bed", OwnDepth { depth: 1, planting_name: "rose bed" })
 }
 
 test "a head's planting is the rest of the line" {

@@ -53,6 +53,17 @@ test "a planting is printed with its own letters, and matched in any case" with 
   })
 }
 
+test "an unused depth is shown as it was last typed, and keeps its place" with scenarios {
+  with_tool(() => {
+    lines = "depth 1 GROSSE WIESE\ndepth 2 Κήπος\ndepth 3 Große  Wiese\ndepth 0.5 LAWN\nplan"
+    expect after_garden(lines) == CommandResult {
+      stdout: garden_plan
+        + "No head waters \"große wiese\", so its depth of 3.00 in isn't used.\n"
+        + "No head waters \"κήπος\", so its depth of 2.00 in isn't used.\n",
+    }
+  })
+}
+
 test "every small letter is printed as it was typed, wherever a head is shown" with scenarios {
   var word = ""
   for code in 0..0x2_0000 {

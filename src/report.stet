@@ -3,7 +3,7 @@ import ./changes { Refusal }
 import ./limits { Limits }
 import ./placing { Reason }
 import ./plan { Entry, Head, Misfit, Plan, Zone }
-import ./watering { Depths }
+import ./watering { Depths, OwnDepth }
 
 pub fn describe_limits(limits: Limits) -> Text {
   valves = limits.valves.with_noun("valve", "valves")
@@ -74,6 +74,10 @@ pub fn describe_plan(plan: Plan, depths: Depths) -> Text {
   placed = (plan.entries.size - unplaced.size).with_commas()
   lines.push("{placed} of {heads} placed, on {valves}.")
   lines.join("\n")
+}
+
+pub fn describe_unused(own: OwnDepth) -> Text {
+  "No head waters \"{own.planting_name}\", so its depth of {own.depth} in isn't used."
 }
 
 fn describe_zone(zone: Zone?) -> Text {

@@ -1,4 +1,4 @@
-import ./samples { head, plan_of, small }
+import ./samples { head, plan_of, small, with_roses_at }
 
 test "a plan lists each zone, and then the heads that were left out" {
   var plan = plan_of(Limits { ..small, valves: 2 }, [
@@ -13,7 +13,7 @@ test "a plan lists each zone, and then the heads that were left out" {
   ])
   plan.set_pinned(1, true)
 
-  expect describe_plan(plan, Depths { by_planting: Map.of_pairs([("roses", 1.00)]) }) == """
+  expect describe_plan(plan, with_roses_at(1.00)) == """
     Supply 10.00 gpm, 2 valves, rates within 10%.
     Zone 1: 3.00 gpm, 0.40 to 0.40 in/h, run 75 min
       lawn (0.50 in): rotor

@@ -1,6 +1,7 @@
 // Helpers that build small plans for tests.
 import ./limits { Flow, Limits, Rate }
 import ./plan { Head, Plan }
+import ./watering { Depth, Depths, OwnDepth }
 
 pub const small = Limits { supply: 10, valves: 3 }
 
@@ -21,3 +22,8 @@ pub fn plan_of(limits: Limits, heads: [(Head, Int)]) -> Plan {
 
 // Returns each head's zone, or 0 if it has none.
 pub fn zones_of(plan: Plan) -> List<Int> { plan.entries.map(entry => entry.zone else 0) }
+
+// The standard depth, and this one for roses.
+pub fn with_roses_at(depth: Depth) -> Depths {
+  Depths { by_planting: Map.of_pairs([("roses", OwnDepth { depth, planting_name: "roses" })]) }
+}

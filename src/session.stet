@@ -9,7 +9,7 @@ import ./plan { Entry, Plan, Zone, is_in_mixed_zone, keeps_pins, mixes_nothing }
 import ./regrouping
 import ./report
 import ./splits { splits_nothing }
-import ./watering { Depth, Depths }
+import ./watering { Depth, Depths, OwnDepth }
 
 pub type Session { design: Design, depths: Depths, pub dialog: Dialog }
 
@@ -133,16 +133,23 @@ spec fn is_done(command: Command, before: Plan, after: Plan, picked: [Size]) -> 
     :split(_, zone) => after.limits == limits
       and keeps_pins(before, after)
       and changes.is_split(before, after, picked, zone)
-    :set_depth(_, _) | :help | :quit => after == before
+    :set_depth(_) | :set_own_depth(_, _) | :help | :quit => after == before
   }
 }
 
 // The depth that a planting has after a command.
 spec fn depth_after(command: Command, before: Depths, planting: Text) -> Depth {
   match command {
-    :set_depth(depth, some(name)) if name == planting => depth
-    :set_depth(depth, none) if not before.by_planting.has(planting) => depth
+    :set_own_depth(name, own) if name == planting => own.depth
+    :set_depth(depth) if not before.by_planting.has(planting) => depth
     else => before.of(planting)
+  }
+}
+
+spec fn own_depth_after(command: Command, before: Depths, planting: Text) -> OwnDepth? {
+  match command {
+    :set_own_depth(name, own) if name == planting => own
+    else => before.by_planting.get(planting)
   }
 }
 
@@ -164,8 +171,7 @@ fn Session.run(edit self, command: Command) {
   // A planting that's given a depth has its own from then on, even if that's the standard one.
   claim if succeeds {
     every planting: Text {
-      is_given = command is :set_depth(_, some(name)) and name == planting
-      @depths.by_planting.has(planting) == (is_given or (old @depths).by_planting.has(planting))
+      @depths.by_planting.get(planting) == own_depth_after(command, old @depths, planting)
     }
   }
 
@@ -184,7 +190,8 @@ fn Session.run(edit self, command: Command) {
     :set_supply(supply) => @set_limits(Limits { ..limits, supply })
     :set_valves(valves) => @set_limits(Limits { ..limits, valves })
     :set_tolerance(tolerance) => @set_limits(Limits { ..limits, tolerance })
-    :set_depth(depth, planting) => @set_depth(depth, planting)
+    :set_depth(depth) => @depths.standard = depth
+    :set_own_depth(planting, own) => @depths.by_planting[planting] = own
     :add_head(head) => @design.add(head)
     :remove(names) => @remove(names)
     :show_plan => @show_plan()
@@ -200,10 +207,6 @@ fn Session.run(edit self, command: Command) {
 
 fn Session.set_limits(edit self, limits: Limits) {
   _ = @design.adopt(changes.with_limits(@design.plan, limits), [], edit @dialog)
-}
-
-fn Session.set_depth(edit self, depth: Depth, planting: Text?) {
-  if planting is some(name) { @depths.by_planting[name] = depth } else { @depths.standard = depth }
 }
 
 fn Session.check_limits_are_set(self) {
@@ -225,9 +228,17 @@ fn Session.show_plan(edit self) {
     }
   }
 
+  // A planting's own depth either applies to some head or is listed.
+  claim if succeeds {
+    every planting, own in @depths.by_planting {
+      watering.has_head(@design.plan, planting) or Console.print(report.describe_unused(own)) called
+    }
+  }
+
   @check_limits_are_set()
   @design.place_all()
   Console.print(report.describe_plan(@design.plan, @depths))
+  for own in @depths.unused(@design.plan) { Console.print(report.describe_unused(own)) }
 
   unplaced = @design.plan.unplaced_count()
   if unplaced > 0 and regrouping.regroup(@design.plan) is some(better) {

@@ -4,13 +4,33 @@ import ./plan { Head, Plan, Zone }
 
 pub type Depth = Positive  // inches
 
-// The target depths. A planting without one of its own gets the standard one.
-pub data Depths { standard: Depth = 0.50, by_planting: Map<Text, Depth> = Map() }
+// A planting's own depth, with the planting's name for printing.
+pub data OwnDepth { depth: Depth, planting_name: Text }
+
+// The target depths. A planting without one of its own gets the standard one. The others are in the
+// order that they got theirs.
+pub data Depths { standard: Depth = 0.50, by_planting: Map<Text, OwnDepth> = Map() }
 
 pub fn Depths.of(self, planting: Str) -> Depth {
-  claim result == if @by_planting.has(planting) { @by_planting[planting] } else { @standard }
+  claim result == if @by_planting.has(planting) { @by_planting[planting].depth } else { @standard }
 
-  @by_planting.get(planting) else @standard
+  @by_planting.get(planting)?.depth else @standard
+}
+
+// Whether some head waters the planting, with a zone or without.
+pub spec fn has_head(plan: Plan, planting: Str) -> Bool {
+  any entry in plan.entries { entry.head.planting == planting }
+}
+
+// Returns the depths of the plantings that have no head, in order.
+pub fn Depths.unused(self, plan: Plan) -> List<OwnDepth> {
+  claim every planting, own in @by_planting { has_head(plan, planting) or result.has(own) }
+  claim every listed in result {
+    any planting, own in @by_planting { own == listed and not has_head(plan, planting) }
+  }
+
+  watered = Set.of(plan.entries.map(entry => entry.head.planting))
+  @by_planting.filter_map((planting, own) => if watered.has(planting) { none } else { own })
 }
 
 spec fn gets_enough(head: Head, depths: Depths, minutes: Int) -> Bool {
