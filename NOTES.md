@@ -46,6 +46,8 @@
   unplaced head counts as using its depth. They're in the order that the plantings got their depths,
   and a changed depth keeps its place. Each planting is shown as in its latest `depth` line, in lower
   case. They don't change the exit code.
+- `depth default` prints nothing, and is refused unless it names a planting with its own depth. The
+  word `default` doesn't depend on case. A planting that then gets a depth again is listed last.
 - `plan` suggests `regroup` if that would place more heads.
 - A refused line changes nothing, and the session goes on. A line with a control character is refused.
 - Where an answer is read as a line, anything but yes, y, no or n declines the split and is refused.

@@ -14,6 +14,7 @@ pub type Command =
   | set_tolerance(Tolerance)
   | set_depth(Depth)
   | set_own_depth(planting: Text, own: OwnDepth)
+  | clear_own_depth(planting: Text, planting_name: Text)
   | add_head(Head)
   | remove(names: List<Text>)
   | show_plan
@@ -42,8 +43,17 @@ table Verb  | usage: Str                    | summary: Str {
   quit      | "quit"                        | "stop"
 }
 
+const default_depth_usage = "depth default PLANTING"
+
 pub fn help() -> Text {
-  rows: List<List<Text>> = Verb.all.map(verb => ["{verb.usage}", "{verb.summary}"])
+  var rows = List<List<Text>>()
+  for verb in Verb.all {
+    rows.push([verb.usage, verb.summary])
+    if verb is :depth {
+      rows.push([default_depth_usage, "take away a planting's own depth"])
+    }
+  }
+
   unicode.format_table(rows, []) + "Leave out the heads to pick them from a list."
 }
 
@@ -86,6 +96,21 @@ fn parse_destination(words: [Str]) -> (List<Text>, Zone)? {
   (parse_names(words[..words.size - 2]), parse_count(zone, "the zone"))
 }
 
+// Reads "INCHES [PLANTING]" or "default PLANTING".
+fn parse_depth(words: [Str]) -> Command? {
+  first = try words.first()
+  rest = words[1..]
+  (planting, planting_name) = (parse_planting(rest), parse_planting_name(rest))
+  if first.lower_ascii() == "default" {
+    if rest.is_empty() { fail Mistake { message: "expected {default_depth_usage}" } }
+    return :clear_own_depth(planting, planting_name)
+  }
+
+  depth = parse_positive(first, "the depth")
+  if rest.is_empty() { return :set_depth(depth) }
+  :set_own_depth(planting, OwnDepth { depth, planting_name })
+}
+
 // Returns none if the words don't have the form in the verb's usage.
 fn parse_operands(verb: Verb, words: [Str]) -> Command? {
   match verb {
@@ -98,12 +123,7 @@ fn parse_operands(verb: Verb, words: [Str]) -> Command? {
       :set_valves(parse_count(count, "the number of valves"))
     }
     :tolerance => :set_tolerance(try parse_tolerance(words.join(" ")))
-    :depth => {
-      depth = parse_positive(try words.first(), "the depth")
-      if words.size == 1 { return :set_depth(depth) }
-      own = OwnDepth { depth, planting_name: parse_planting_name(words[1..]) }
-      :set_own_depth(parse_planting(words[1..]), own)
-    }
+    :depth => parse_depth(words)
     :head => {
       [name, flow, rate, _, ..] = words else return none
       :add_head(Head {

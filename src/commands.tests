@@ -14,6 +14,14 @@ test "settings" {
     == :set_own_depth("rose bed", OwnDepth { depth: 1, planting_name: "rose bed" })
 }
 
+test "default takes the place of a depth, in any case, and is a planting anywhere else" {
+  expect parse("depth DEFAULT Große  Wiese") == :clear_own_depth("grosse wiese", "große wiese")
+  expect parse("depth default default") == :clear_own_depth("default", "default")
+  expect parse("depth 1 default") is :set_own_depth("default", _)
+  expect message_for("depth default") == "expected depth default PLANTING"
+  expect message_for("depth") == "expected depth INCHES [PLANTING]"
+}
+
 test "a head's planting is the rest of the line" {
   expect parse("head A1 1.85 1.6 Back Lawn") == :add_head(Head {
     name: "A1",

@@ -2,9 +2,10 @@
 import server/scenarios { CommandResult, run_command }
 import ./main
 
-fn check_session(lines: Str, printed: Str) {
+fn check_session(lines: Str, printed: Str, exit_code: u8 = 0, stderr: Str = "") {
   scenarios.run(main.main, autostart: false, () => {
-    expect run_command("", input: lines) == CommandResult { stdout: "{printed}\n" }
+    expect run_command("", input: lines)
+      == CommandResult { exit_code, stdout: "{printed}\n", stderr }
   })
 }
 
@@ -232,4 +233,30 @@ test "a depth whose last head was removed is listed, before the hint to regroup"
     Type regroup to place 1 more.
     """
   check_session(lines, printed)
+}
+
+test "depth default takes away a planting's own depth, and is refused if it has none"
+    with scenarios {
+  lines = """
+    supply 10
+    valves 2
+    depth 2 back lawn
+    depth 1 in
+    head l1 2 1 back lawn
+    depth default in
+    depth Default Back  Lawn
+    depth default back lawn
+    depth default
+    depth 0.75
+    plan
+    """
+  printed = """
+    Supply 10.00 gpm, 2 valves, rates within 10%.
+    Zone 1: 2.00 gpm, 1.00 to 1.00 in/h, run 45 min
+      back lawn (0.75 in): l1
+    1 of 1 head placed, on 1 valve.
+    """
+  errors =
+    "line 8: \"back lawn\" has no depth of its own\nline 9: expected depth default PLANTING\n"
+  check_session(lines, printed, exit_code: 1, stderr: errors)
 }

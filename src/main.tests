@@ -64,6 +64,17 @@ test "an unused depth is shown as it was last typed, and keeps its place" with s
   })
 }
 
+test "taking a depth away keeps the others in order, and giving it again puts it last"
+    with scenarios {
+  with_tool(() => {
+    lines = "depth 1 a\ndepth 1 b\ndepth 1 c\ndepth default a\ndepth 1 a\nplan"
+    unused = ["b", "c", "a"].map(
+      name => "No head waters \"{name}\", so its depth of 1.00 in isn't used.\n"
+    )
+    expect after_garden(lines) == CommandResult { stdout: garden_plan + unused.join("") }
+  })
+}
+
 test "every small letter is printed as it was typed, wherever a head is shown" with scenarios {
   var word = ""
   for code in 0..0x2_0000 {
@@ -296,6 +307,7 @@ test "a plan needs the supply and the valves" with scenarios {
 test "help, and an argument" with scenarios {
   with_tool(() => {
     expect run_command("", input: "help").stdout.contains("head NAME GPM IN/H PLANTING")
+    expect run_command("", input: "help").stdout.contains("\ndepth default PLANTING ")
     expect run_command("--help").stdout.contains("usage")
     expect run_command("garden.txt").exit_code == 2
   })

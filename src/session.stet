@@ -133,7 +133,7 @@ spec fn is_done(command: Command, before: Plan, after: Plan, picked: [Size]) -> 
     :split(_, zone) => after.limits == limits
       and keeps_pins(before, after)
       and changes.is_split(before, after, picked, zone)
-    :set_depth(_) | :set_own_depth(_, _) | :help | :quit => after == before
+    :set_depth(_) | :set_own_depth(_, _) | :clear_own_depth(_, _) | :help | :quit => after == before
   }
 }
 
@@ -141,6 +141,7 @@ spec fn is_done(command: Command, before: Plan, after: Plan, picked: [Size]) -> 
 spec fn depth_after(command: Command, before: Depths, planting: Text) -> Depth {
   match command {
     :set_own_depth(name, own) if name == planting => own.depth
+    :clear_own_depth(name, _) if name == planting => before.standard
     :set_depth(depth) if not before.by_planting.has(planting) => depth
     else => before.of(planting)
   }
@@ -149,6 +150,7 @@ spec fn depth_after(command: Command, before: Depths, planting: Text) -> Depth {
 spec fn own_depth_after(command: Command, before: Depths, planting: Text) -> OwnDepth? {
   match command {
     :set_own_depth(name, own) if name == planting => own
+    :clear_own_depth(name, _) if name == planting => none
     else => before.by_planting.get(planting)
   }
 }
@@ -168,11 +170,16 @@ fn Session.run(edit self, command: Command) {
     }
   }
 
-  // A planting that's given a depth has its own from then on, even if that's the standard one.
+  // A planting that's given a depth has its own until it's taken away, even if that's the standard
+  // one.
   claim if succeeds {
     every planting: Text {
       @depths.by_planting.get(planting) == own_depth_after(command, old @depths, planting)
     }
+  }
+
+  claim if command is :clear_own_depth(planting, _) {
+    succeeds == (old @depths).by_planting.has(planting)
   }
 
   claim loses_no_head(command, old @design.plan, @design.plan)
@@ -192,6 +199,7 @@ fn Session.run(edit self, command: Command) {
     :set_tolerance(tolerance) => @set_limits(Limits { ..limits, tolerance })
     :set_depth(depth) => @depths.standard = depth
     :set_own_depth(planting, own) => @depths.by_planting[planting] = own
+    :clear_own_depth(planting, name) => @clear_own_depth(planting, name)
     :add_head(head) => @design.add(head)
     :remove(names) => @remove(names)
     :show_plan => @show_plan()
@@ -207,6 +215,15 @@ fn Session.run(edit self, command: Command) {
 
 fn Session.set_limits(edit self, limits: Limits) {
   _ = @design.adopt(changes.with_limits(@design.plan, limits), [], edit @dialog)
+}
+
+fn Session.clear_own_depth(edit self, planting: Str, planting_name: Str) {
+  if not @depths.by_planting.has(planting) {
+    fail Mistake { message: "\"{planting_name}\" has no depth of its own" }
+  }
+
+  // Unlike swap_remove, this keeps the others in order.
+  @depths.by_planting.retain((other, _) => other != planting)
 }
 
 fn Session.check_limits_are_set(self) {

@@ -31,6 +31,7 @@ type Step =
   | percent(Level)
   | spread(Level)
   | depth(Level, DepthName?)
+  | default_depth(DepthName)
   | regroup
   | plan
   | stray_yes
@@ -204,6 +205,13 @@ fn Run.set_depth(edit self, depth: Int, planting: DepthName?) {
   if planting is some(own) { @garden.own_depths[own.name] = depth } else { @garden.depth = depth }
 }
 
+fn Run.default_depth(edit self, planting: DepthName) {
+  is_refused = not @garden.own_depths.has(planting.name)
+  expect @send("depth default {planting.name.upper_ascii()}") == Reply { is_refused }
+  @garden.own_depths =
+    Map.of_pairs(@garden.own_depths.into_list().filter(pair => pair.0 != planting.name))
+}
+
 fn Run.remove(edit self, pick: Pick) {
   (picked, reply) = @pick("remove HEADS", "remove", pick, @garden.heads) else return
   expect reply == Reply {}
@@ -302,6 +310,7 @@ fn Run.do_step(edit self, step: Step, answer: Answer) {
     :percent(level) => @set_tolerance(:percent(5 * level))
     :spread(level) => @set_tolerance(:spread(5 * level))
     :depth(level, planting) => @set_depth(20 + 35 * level, planting)
+    :default_depth(planting) => @default_depth(planting)
     :regroup => _ = @regroup()
     :plan => @plan()
     :stray_yes => expect @send("yes") == refused
