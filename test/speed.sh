@@ -6,12 +6,12 @@ set -eu
 ulimit -t 10
 
 # Takes the valves, and awk expressions for the flow, rate and planting of head i. Then checks that
-# the plan has the given text.
+# the plan has the given text. Any argument after that has more lines, to go before the plan.
 check() {
   {
     printf 'supply 12\nvalves %s\ntolerance 0%%\n' "$1"
     awk "BEGIN { for (i = 1; i <= 3000; i++) print \"head h\" i, $2, $3, $4 }"
-    echo plan
+    printf '%s\nplan\n' "${6:-}"
   } > in
   "$PROGRAM" < in > out
   grep -q "$5" out
@@ -24,4 +24,14 @@ check 250 '(30 + i * 7919 % 471) / 100' 1.5 '"lawn"' '^1,[0-9]* of 3,000 heads p
 check 1500 7 1.5 '"lawn"' 'it would take each matching zone over the supply'
 check 1500 1 'i / 100' '"lawn"' 'its rate matches no zone of its planting'
 check 1500 1 1.5 '"bed" i' 'no zone waters its planting'
+pins=$(awk 'BEGIN { for (z = 1; z <= 750; z++) print "pin h" 2 * z - 1, "h" 2 * z, "to", z }')
+check 750 1 1.5 '"bed" i % 2' 'it fits only a zone with mixed plantings' "$pins"
 check 3000 7 1.5 '"lawn"' '^3,000 of 3,000 heads placed, on 3,000 valves'
+
+# A planting for each head, with as many depths that are unused, and half of those taken away.
+depths=$(awk 'BEGIN {
+  for (i = 1; i <= 6000; i++) print "depth 1 bed" i
+  for (i = 3001; i <= 4500; i++) print "depth default bed" i
+}')
+check 3000 1 1.5 '"bed" i' '^No head waters "bed6000"' "$depths"
+test "$(grep -c '^No head waters' out)" = 1500
