@@ -1,18 +1,8 @@
 # Notes
 
 ## Open questions about the spec
-- **Is the tolerance a percentage or a rate?** Both are accepted, and the unit has to be written. A
-  percentage is of the zone's lowest rate, which is the stricter reading.
 - **May `split` take heads of two plantings to one free valve?** Only `move` and `pin` bring a head
   into a mixed zone, but a free valve isn't one, and the designer picked those heads. So it may.
-- **Which heads go dry when there are too few valves?** The program groups all the heads, and the
-  groups with the most heads get the valves. That may not place the most heads: on one valve of
-  10 gpm, with three heads of 7 gpm and three of 3, it places two, where three would fit. It could
-  search for the most heads or the most flow instead, or go by a priority that the designer gives.
-- **Is there one target depth?** There's one for the whole plan, and a planting may have its own.
-- **What counts as a split?** Any head leaving its zone without having been picked, and any part of
-  a zone going to a valve that was free. Moving picked heads to a zone that's in use is just a move.
-- **Should a plan be saved?** The spec doesn't ask for it, so the program uses no files.
 
 ## Rules that must always hold
 1. Every head that I entered is in exactly one zone, or is listed with the one reason that's true of it.
@@ -26,6 +16,15 @@
 9. A planting's own depth either applies to some head or is listed under the plan.
 
 ## Other rules
+- The tolerance is a percentage or a rate, and its unit has to be written. A percentage is of the
+  zone's lowest rate.
+- There's one target depth for the whole plan, and a planting may have its own.
+- A split is any head leaving its zone without having been picked, or any part of a zone going to a
+  valve that was free. Moving picked heads to a zone that's in use is just a move.
+- When there are too few valves, all the heads are grouped, and the groups with the most heads get the
+  valves. That may not place the most heads, so a designer pins those that matter.
+- The search has a fixed budget, and settles for the best grouping that it has found by then.
+- A plan isn't saved, and the program uses no files.
 - Flows, rates and depths are above 0. A number that isn't whole hundredths is refused, not rounded.
 - A head's name is one word, and a planting is the rest of its line. Neither depends on case, and
   plantings are printed as they were typed, in lower case. Two heads can't share a name.
