@@ -1,19 +1,26 @@
 # Notes
 
 ## Open questions about the spec
-- **May `split` take heads of two plantings to one free valve?** Only `move` and `pin` bring a head
-  into a mixed zone, but a free valve isn't one, and the designer picked those heads. So it may.
+None.
 
 ## Rules that must always hold
 1. Every head that I entered is in exactly one zone, or is listed with the one reason that's true of it.
 2. No zone draws more than my supply.
 3. A zone's highest and lowest precipitation rates are within my tolerance of each other.
 4. The plan never uses a valve that my controller doesn't have.
-5. No zone is split unless I say yes.
-6. A head that I pinned stays in its zone until I unpin it, pin it elsewhere or remove it.
+5. No zone is split unless I say yes. Opening a file isn't a split.
+6. A head that I pinned stays in its zone until I unpin it, pin it elsewhere, remove it or open
+   another design.
 7. A zone's run time is the fewest whole minutes that give each of its heads the target depth.
-8. A head comes into a mixed zone only if I picked it to go there.
+8. A head comes into a mixed zone only if I picked it to go there. A file's zones count as picked.
 9. A planting's own depth either applies to some head or is listed under the plan.
+10. Opening what I saved gives back exactly that design, so `plan` prints the same and every edit acts
+    the same.
+11. No file, however it was edited, opens as a design that breaks its supply, tolerance or valves, or
+    has a head in two zones.
+12. `open` discards no unsaved change, and `save` overwrites nothing that I haven't saved or opened,
+    unless I say yes.
+13. Neither a failed save nor a crash leaves a file half written.
 
 ## Other rules
 - The tolerance is a percentage or a rate, and its unit has to be written. A percentage is of the
@@ -24,7 +31,6 @@
 - When there are too few valves, all the heads are grouped, and the groups with the most heads get the
   valves. That may not place the most heads, so a designer pins those that matter.
 - The search has a fixed budget, and settles for the best grouping that it has found by then.
-- A plan isn't saved, and the program uses no files.
 - Flows, rates and depths are above 0. A number that isn't whole hundredths is refused, not rounded.
 - A head's name is one word, and a planting is the rest of its line. Neither depends on case, and
   plantings are printed as they were typed, in lower case. Two heads can't share a name.
@@ -39,6 +45,7 @@
   that speaks of its planting's zones, or of matching ones, is given only if there is such a zone.
 - If no valve is free, and a head would fit some of its planting's zones, but only mixed ones, that's
   its reason. For the other reasons, mixed zones count among its planting's zones.
+- `split` may take picked heads of two plantings to one free valve, which makes a mixed zone.
 - `regroup` takes the unpinned heads out of a mixed zone, and the zone takes heads again if that leaves
   it one planting. But where the pins alone keep it mixed, the heads of their plantings stay.
 - Unused depths are listed after the count of placed heads, and before any hint to regroup. An
@@ -49,8 +56,19 @@
   word `default` doesn't depend on case. A planting that then gets a depth again is listed last.
 - `plan` suggests `regroup` if that would place more heads.
 - A refused line changes nothing, and the session goes on. A line with a control character is refused.
-- Where an answer is read as a line, anything but yes, y, no or n declines the split and is refused.
-  In the terminal's own question, Enter and Ctrl-C decline it.
+- Where an answer is read as a line, anything but yes, y, no or n declines the question and is refused.
+  In the terminal's own question, Enter, Ctrl-C and Ctrl-D decline it.
 - A designer who types at a terminal is asked there, even if the output goes to a file.
 - Between commands, blank lines and lines that begin with # are skipped. A # later in a line doesn't
   begin a comment.
+- `.zones` is added to a NAME unless it ends in just those letters, in lower case.
+- A saved `zone` or `pinned` line lists its heads in the order of the `head` lines.
+- The order of the heads and of the depths is part of the design, so a new order is an unsaved change.
+- In a file, as when typing, no keyword depends on case, a later limit or depth replaces an earlier
+  one, and `depth default` takes one away. A comment that isn't UTF-8, or has a control character, is
+  refused. A head may be pinned more than once, but not named twice in one `zone` line.
+- Of a file's faults, one that shows as its lines are read in order is reported first, then a missing
+  `end`, then one in its zones, and then one in its pins.
+- `save` doesn't ask if the file that it last used has since been removed. A folder of that name is
+  refused without a question.
+- `open` follows a symbolic link only within the current folder, and `save` refuses to write through one.
