@@ -23,6 +23,7 @@ pub type Command =
   | pin(names: List<Text>, zone: Zone)
   | unpin(names: List<Text>)
   | split(names: List<Text>, zone: Zone)
+  | save(file_name: Text?)
   | help
   | quit
 
@@ -39,6 +40,7 @@ table Verb  | usage: Str                    | summary: Str {
   pin       | "pin [HEAD...] to ZONE"       | "move heads to a zone, and keep them there"
   unpin     | "unpin [HEAD...]"             | "let heads move again"
   split     | "split ZONE [HEAD...]"        | "give some of a zone's heads a free valve"
+  save      | "save [NAME]"                 | "write the design to NAME.zones, or to the last file"
   help      | "help"                        | "print this list"
   quit      | "quit"                        | "stop"
 }
@@ -111,6 +113,14 @@ fn parse_depth(words: [Str]) -> Command? {
   :set_own_depth(planting, OwnDepth { depth, planting_name })
 }
 
+fn parse_file_name(word: Str) -> Text {
+  if word.has('/') {
+    fail Mistake { message: "a design's name can't have a /, as {word} does" }
+  }
+
+  "{word.trim_suffix(".zones")}.zones"
+}
+
 // Returns none if the words don't have the form in the verb's usage.
 fn parse_operands(verb: Verb, words: [Str]) -> Command? {
   match verb {
@@ -149,6 +159,11 @@ fn parse_operands(verb: Verb, words: [Str]) -> Command? {
     :split => {
       zone = parse_count(try words.first(), "the zone")
       :split(parse_names(words[1..]), zone)
+    }
+    :save => match words {
+      [] => :save(none)
+      [name] => :save(parse_file_name(name))
+      else => none
     }
     :help => :help
     :quit => if words.is_empty() { :quit } else { none }

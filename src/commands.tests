@@ -65,3 +65,13 @@ test "a line in the wrong form gets its usage" {
 test "no operands make the parser panic" (verb: Verb, words: List<Text>) {
   _ = message_for("{verb.name} {words.join(" ")}")
 }
+
+test "a design's name is one word, which keeps its case and gets its ending once" {
+  expect parse("SAVE Smith") == :save("Smith.zones")
+  expect parse("save a.zones") == :save("a.zones")
+  expect parse("save a.zones.zones") == :save("a.zones.zones")
+  expect parse("save a.ZONES") == :save("a.ZONES.zones")
+  expect parse("save") == :save(none)
+  expect message_for("save a b") == "expected save [NAME]"
+  expect message_for("save ../a") == "a design's name can't have a /, as ../a does"
+}

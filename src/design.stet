@@ -91,8 +91,7 @@ pub fn Design.adopt(edit self, proposed: Plan, picked: [Size], edit dialog: Dial
   zones = splits.split_zones(@plan, proposed, picked)
   if zones.is_empty() {
     for line in moves { Console.print(line) }
-  } else if not dialog.confirm(report.split_question(moves, zones)) {
-    Console.print("Nothing was changed.")
+  } else if not dialog.allows(report.split_question(moves, zones)) {
     return false
   }
 

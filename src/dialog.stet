@@ -56,6 +56,13 @@ pub fn Dialog.confirm(edit self, question: Str) -> Bool {
   }
 }
 
+// Asks whether to go ahead with a command, and says so if it's called off.
+pub fn Dialog.allows(edit self, question: Str) -> Bool {
+  if @confirm(question) { return true }
+  Console.print("Nothing was changed.")
+  false
+}
+
 fn Dialog.confirm_by_line(edit self, question: Str) -> Bool {
   claim if succeeds and result {
     last Dialog.read_line returned some(line) and line.trim().lower_ascii() is "yes" | "y"

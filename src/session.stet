@@ -8,15 +8,16 @@ import ./placing
 import ./plan { Entry, Plan, Zone, is_in_mixed_zone, keeps_pins, mixes_nothing }
 import ./regrouping
 import ./report
+import ./saving { Archive }
 import ./splits { splits_nothing }
 import ./watering { Depth, Depths, OwnDepth }
 
-pub type Session { design: Design, depths: Depths, pub dialog: Dialog }
+pub type Session { design: Design, depths: Depths, archive: Archive, pub dialog: Dialog }
 
 type NothingPicked {}
 
 pub fn Session.new() -> Session {
-  Session { design: Design.new(), depths: Depths {}, dialog: Dialog.new() }
+  Session { design: Design.new(), depths: Depths {}, archive: Archive.new(), dialog: Dialog.new() }
 }
 
 spec fn is_unchanged(before: Session, after: Session) -> Bool {
@@ -133,7 +134,8 @@ spec fn is_done(command: Command, before: Plan, after: Plan, picked: [Size]) -> 
     :split(_, zone) => after.limits == limits
       and keeps_pins(before, after)
       and changes.is_split(before, after, picked, zone)
-    :set_depth(_) | :set_own_depth(_, _) | :clear_own_depth(_, _) | :help | :quit => after == before
+    :set_depth(_) | :set_own_depth(_, _) | :clear_own_depth(_, _) | :save(_) | :help | :quit =>
+      after == before
   }
 }
 
@@ -208,6 +210,7 @@ fn Session.run(edit self, command: Command) {
     :pin(names, zone) => @pin(names, zone)
     :unpin(names) => @unpin(names)
     :split(names, zone) => @split(names, zone)
+    :save(name) => @archive.save(name, @design.plan, @depths, edit @dialog)
     :help => Console.print(commands.help())
     :quit => {}
   }
