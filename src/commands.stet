@@ -64,7 +64,7 @@ fn parse_positive(word: Str, what: Str) -> Positive {
   fail Mistake { message: "{what} has to be a number above 0 with up to 2 decimals, not {word}" }
 }
 
-fn parse_count(word: Str, what: Str) -> Int {
+pub fn parse_count(word: Str, what: Str) -> Int {
   claim if succeeds { result >= 1 }
 
   if word.to_int() is some(count) and count >= 1 { return count }
@@ -89,7 +89,7 @@ fn parse_planting(words: [Str]) -> Text { unicode.name_key(words.join(" ")) }
 
 fn parse_planting_name(words: [Str]) -> Text { unicode.lower(words.join(" ")) }
 
-fn parse_names(words: [Str]) -> List<Text> { words.map(word => "{word}") }
+pub fn parse_names(words: [Str]) -> List<Text> { words.map(word => "{word}") }
 
 // Reads "[HEAD...] to ZONE".
 fn parse_destination(words: [Str]) -> (List<Text>, Zone)? {
@@ -170,13 +170,32 @@ fn parse_operands(verb: Verb, words: [Str]) -> Command? {
   }
 }
 
+// Returns a line's text, which is safe to print.
+pub fn decode(bytes: [u8]) -> Text {
+  line = bytes.utf8() else fail Mistake { message: "the line isn't UTF-8" }
+  if line.char_list().any(char => char != '\t' and char.is_unsafe_to_print()) {
+    fail Mistake { message: "the line has a control character" }
+  }
+
+  line
+}
+
+// A blank line or a comment has no words.
+pub fn words_of(line: Str) -> List<Str> {
+  words = unicode.words(line)
+  if words.first() is some(first) and first.starts_with("#") { [] } else { words }
+}
+
+// Returns none if the first word isn't a command.
+pub fn parse_words(first: Str, operands: [Str]) -> Command? {
+  verb = try Verb.from_name(first.lower_ascii())
+  parse_operands(verb, operands) else fail Mistake { message: "expected {verb.usage}" }
+}
+
 // Returns none for a blank line or a comment.
 pub fn parse(line: Str) -> Command? {
-  words = unicode.words(line)
+  words = words_of(line)
   first = try words.first()
-  if first.starts_with("#") { return none }
-
-  verb = Verb.from_name(first.lower_ascii())
+  parse_words(first, words[1..])
     else fail Mistake { message: "{first} isn't a command; type help for the list" }
-  parse_operands(verb, words[1..]) else fail Mistake { message: "expected {verb.usage}" }
 }

@@ -4,7 +4,7 @@ import ./commands { Mistake }
 import ./dialog { Dialog }
 import ./limits { Limits }
 import ./placing
-import ./plan { Entry, Head, Plan, keeps_other_pins, mixes_nothing }
+import ./plan { Entry, Head, Plan, has_same_heads, keeps_other_pins, mixes_nothing }
 import ./report
 import ./splits { splits_nothing }
 
@@ -74,6 +74,14 @@ pub fn Design.place_all(edit self) {
   claim every entry in @plan.entries { placing.is_settled(@plan, entry) }
 
   placing.place_all(edit @plan)
+}
+
+// Gives the heads their first zones. None has one yet, so this can't split a zone.
+pub fn Design.start_with(edit self, plan: Plan) {
+  proved require has_same_heads(@plan, plan) and every entry in @plan.entries { entry.zone is none }
+  claim @plan == plan
+
+  @plan = plan
 }
 
 // Replaces the plan and says which heads moved, unless that splits a zone and the designer says no.

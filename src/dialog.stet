@@ -22,13 +22,7 @@ pub fn Dialog.read_line(edit self) -> Text? {
   // This reads nothing past the line, so a menu gets the keys that come after it.
   bytes = try io.read_stdin_line(system.no_limit)
   @line_number += 1
-
-  line = bytes.utf8() else fail Mistake { message: "the line isn't UTF-8" }
-  if line.char_list().any(char => char != '\t' and char.is_unsafe_to_print()) {
-    fail Mistake { message: "the line has a control character" }
-  }
-
-  line
+  commands.decode(bytes)
 }
 
 // Prints a line of a question where whoever answers will see it.

@@ -201,7 +201,7 @@ fn Session.run(edit self, command: Command) {
     :set_tolerance(tolerance) => @set_limits(Limits { ..limits, tolerance })
     :set_depth(depth) => @depths.standard = depth
     :set_own_depth(planting, own) => @depths.by_planting[planting] = own
-    :clear_own_depth(planting, name) => @clear_own_depth(planting, name)
+    :clear_own_depth(planting, name) => @depths.clear_own(planting, name)
     :add_head(head) => @design.add(head)
     :remove(names) => @remove(names)
     :show_plan => @show_plan()
@@ -218,15 +218,6 @@ fn Session.run(edit self, command: Command) {
 
 fn Session.set_limits(edit self, limits: Limits) {
   _ = @design.adopt(changes.with_limits(@design.plan, limits), [], edit @dialog)
-}
-
-fn Session.clear_own_depth(edit self, planting: Str, planting_name: Str) {
-  if not @depths.by_planting.has(planting) {
-    fail Mistake { message: "\"{planting_name}\" has no depth of its own" }
-  }
-
-  // Unlike swap_remove, this keeps the others in order.
-  @depths.by_planting.retain((other, _) => other != planting)
 }
 
 fn Session.check_limits_are_set(self) {

@@ -1,4 +1,5 @@
 // How long each zone has to run.
+import ./commands { Mistake }
 import ./limits { Positive }
 import ./plan { Head, Plan, Zone }
 
@@ -15,6 +16,15 @@ pub fn Depths.of(self, planting: Str) -> Depth {
   claim result == if @by_planting.has(planting) { @by_planting[planting].depth } else { @standard }
 
   @by_planting.get(planting)?.depth else @standard
+}
+
+pub fn Depths.clear_own(edit self, planting: Str, planting_name: Str) {
+  if not @by_planting.has(planting) {
+    fail Mistake { message: "\"{planting_name}\" has no depth of its own" }
+  }
+
+  // Unlike swap_remove, this keeps the others in order.
+  @by_planting.retain((other, _) => other != planting)
 }
 
 // Whether some head waters the planting, with a zone or without.
