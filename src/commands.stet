@@ -24,6 +24,7 @@ pub type Command =
   | unpin(names: List<Text>)
   | split(names: List<Text>, zone: Zone)
   | save(file_name: Text?)
+  | open(file_name: Text)
   | help
   | quit
 
@@ -41,6 +42,7 @@ table Verb  | usage: Str                    | summary: Str {
   unpin     | "unpin [HEAD...]"             | "let heads move again"
   split     | "split ZONE [HEAD...]"        | "give some of a zone's heads a free valve"
   save      | "save [NAME]"                 | "write the design to NAME.zones, or to the last file"
+  open      | "open NAME"                   | "replace the design with the one in NAME.zones"
   help      | "help"                        | "print this list"
   quit      | "quit"                        | "stop"
 }
@@ -164,6 +166,10 @@ fn parse_operands(verb: Verb, words: [Str]) -> Command? {
       [] => :save(none)
       [name] => :save(parse_file_name(name))
       else => none
+    }
+    :open => {
+      [name] = words else return none
+      :open(parse_file_name(name))
     }
     :help => :help
     :quit => if words.is_empty() { :quit } else { none }

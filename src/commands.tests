@@ -72,6 +72,9 @@ test "a design's name is one word, which keeps its case and gets its ending once
   expect parse("save a.zones.zones") == :save("a.zones.zones")
   expect parse("save a.ZONES") == :save("a.ZONES.zones")
   expect parse("save") == :save(none)
+  expect parse("open Smith") == :open("Smith.zones")
+  expect message_for(each("open", "open a b")) == "expected open NAME"
+  expect message_for("open /a") == "a design's name can't have a /, as /a does"
   expect message_for("save a b") == "expected save [NAME]"
   expect message_for("save ../a") == "a design's name can't have a /, as ../a does"
 }

@@ -9,6 +9,11 @@ import ./watering { Depths }
 // Why a file can't be opened, with the line at fault if there is one.
 pub data Fault { line_number: Int?, message: Text }
 
+pub fn Fault.describe(self, file_name: Str) -> Text {
+  place = if @line_number is some(number) { "{file_name} line {number}" } else { "{file_name}" }
+  "{place}: {@message}"
+}
+
 // The heads that a `zone` or a `pinned` line names.
 data Listing { line_number: Int, names: List<Text> }
 

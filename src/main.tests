@@ -308,6 +308,7 @@ test "help, and an argument" with scenarios {
   with_tool(() => {
     expect run_command("", input: "help").stdout.contains("head NAME GPM IN/H PLANTING")
     expect run_command("", input: "help").stdout.contains("\ndepth default PLANTING ")
+    expect run_command("", input: "help").stdout.contains(each("\nsave [NAME] ", "\nopen NAME "))
     expect run_command("--help").stdout.contains("usage")
     expect run_command("garden.txt").exit_code == 2
   })

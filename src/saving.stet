@@ -1,8 +1,9 @@
-// Saves designs in the current folder, and asks before anything would be lost. No other module may
-// use files.
+// Saves and opens designs in the current folder, and asks before anything would be lost. No other
+// module may use files.
 import file_changes { Snapshot }
 import io
 import ./commands { Mistake }
+import ./design { Design }
 import ./design_file
 import ./dialog { Dialog }
 import ./plan { Plan }
@@ -10,10 +11,29 @@ import ./watering { Depths }
 
 pub data File { name: Text, contents: List<u8> }
 
-// The file that was last saved or opened, as it was then.
-pub type Archive { pub readonly last_file: File? }
+// The file that was last saved or opened, as it was then, and its design. Until there is one, the
+// design is a new session's.
+pub type Archive {
+  pub readonly last_file: File?,
+  pub readonly plan: Plan,
+  pub readonly depths: Depths,
+}
 
-pub fn Archive.new() -> Archive { Archive { last_file: none } }
+pub fn Archive.new() -> Archive {
+  Archive { last_file: none, plan: Design.new().plan, depths: Depths {} }
+}
+
+// The depths' order shows in the plan, and a Map's == would ignore it.
+fn Archive.has(self, plan: Plan, depths: Depths) -> Bool {
+  plan == @plan
+    and depths.standard == @depths.standard
+    and depths.by_planting.entry_list() == @depths.by_planting.entry_list()
+}
+
+// Returns false if the design has unsaved changes, and the designer wants to keep them.
+pub fn Archive.may_discard(self, plan: Plan, depths: Depths, edit dialog: Dialog) -> Bool {
+  @has(plan, depths) or dialog.allows("Discard unsaved changes?")
+}
 
 fn path_of(name: Str) -> Path { "./{name}" }
 
@@ -59,5 +79,24 @@ pub fn Archive.save(edit self, given_name: Text?, plan: Plan, depths: Depths, ed
   if not @write(file, edit dialog) { return }
 
   Console.print("Saved {file.name}.")
-  @last_file = file
+  self = Archive { last_file: file, plan, depths }
+}
+
+pub fn Archive.open(
+  edit self,
+  name: Str,
+  edit design: Design,
+  edit depths: Depths,
+  edit dialog: Dialog,
+) {
+  contents = io.read(path_of(name)) catch error { fail cannot("open", name, error) }
+  (new_design, new_depths) = design_file.read(contents) catch fault {
+    fail Mistake { message: fault.describe(name) }
+  }
+
+  if not @may_discard(design.plan, depths, edit dialog) { return }
+
+  Console.print("Opened {name}.")
+  self = Archive { last_file: File { name, contents }, plan: new_design.plan, depths: new_depths }
+  (design, depths) = (new_design, new_depths)
 }

@@ -2,6 +2,7 @@
 import ./changes
 import ./commands { Command, Mistake }
 import ./design { Design }
+import ./design_file
 import ./dialog { Dialog }
 import ./limits { Limits }
 import ./placing
@@ -134,6 +135,7 @@ spec fn is_done(command: Command, before: Plan, after: Plan, picked: [Size]) -> 
     :split(_, zone) => after.limits == limits
       and keeps_pins(before, after)
       and changes.is_split(before, after, picked, zone)
+    :open(_) => any design_file.read returned (opened, _) { after == opened.plan }
     :set_depth(_) | :set_own_depth(_, _) | :clear_own_depth(_, _) | :save(_) | :help | :quit =>
       after == before
   }
@@ -211,6 +213,7 @@ fn Session.run(edit self, command: Command) {
     :unpin(names) => @unpin(names)
     :split(names, zone) => @split(names, zone)
     :save(name) => @archive.save(name, @design.plan, @depths, edit @dialog)
+    :open(name) => @archive.open(name, edit @design, edit @depths, edit @dialog)
     :help => Console.print(commands.help())
     :quit => {}
   }
