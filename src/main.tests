@@ -1,7 +1,9 @@
 // These tests run the real main on a simulated machine.
 import unicode
 import extra/tui
-import server/scenarios { CommandResult, HostProcess, becomes_true, run_command, start_command }
+import server/scenarios {
+  CommandResult, HostProcess, becomes_true, read_file, run_command, start_command, write_file,
+}
 
 fn with_tool(scene: fn()) { scenarios.run(main, autostart: false, scene) }
 
@@ -213,7 +215,8 @@ test "at a terminal, heads are picked from a menu and a split is confirmed" with
     press(process, "\u{1b}[B \u{1b}[B \r", "Split zone 1? [y/N]")
     process.type_text("y\r")
     press(process, "plan\r", "b (pinned), c (pinned)")
-    process.type_text("quit\r")
+    press(process, "quit\r", "Discard unsaved changes? [y/N]")
+    process.type_text("y\r")
     expect process.wait_for_exit(1s) == 0
   })
 }
@@ -227,7 +230,8 @@ test "at a terminal, Enter or Ctrl-C declines a split, and the session goes on" 
     press(process, "remove\r", "b (5.00 gpm, 1.60 in/h, lawn) in zone 1")
     press(process, " \u{3}", "No heads were picked.")
     press(process, "oops\r", "error: oops isn't a command")
-    process.type_text("quit\r")
+    press(process, "quit\r", "Discard unsaved changes? [y/N]")
+    process.type_text("y\r")
     expect process.wait_for_exit(1s) == 0
   })
 }
@@ -239,6 +243,49 @@ test "at a terminal, no declines a split, and Esc picks nothing that was marked"
     press(process, "no\r", "Nothing was changed.")
     press(process, "remove\r", "b (5.00 gpm, 1.60 in/h, lawn) in zone 1")
     press(process, " \u{1b}", "No heads were picked.")
+  })
+}
+
+// The simulated terminal has no Ctrl-D between commands, and can't hang up. test/terminal.py tries
+// those on a real one.
+test "at a terminal, quit asks about unsaved changes, and only a yes stops" with scenarios {
+  (settings, has_piped_output) = (each("", "TERM=dumb"), each(false, true))
+  with_tool(() => {
+    process = start_command(settings, has_piped_output: has_piped_output, has_terminal: true)
+    press(process, "supply 1\rquit\r", "Discard unsaved changes?")
+    process.type_text("no\r")
+    expect process.wait_for_exit(1s) is none and process.stdout().contains("Nothing was changed.")
+
+    for keys in ["quit\r", "\r", "quit\r"] {
+      process.type_text(keys)
+      expect process.wait_for_exit(1s) is none
+    }
+
+    process.type_text("yes\r")
+    expect process.wait_for_exit(1s) == 0
+  })
+}
+
+test "at a terminal, a design with no unsaved change is left without a question" with scenarios {
+  lines = each("", "depth 2\rdepth 0.5\r", "supply 1\rsave a\r", "open b\r")
+  is_quit = each(true, false)
+  with_tool(() => {
+    write_file("b.zones", "supply 1\nend\n")
+    process = start_command("", has_terminal: true)
+    process.type_text(lines)
+    if is_quit { process.type_text("quit\r") } else { process.close_input() }
+    expect process.wait_for_exit(1s) == 0
+  })
+}
+
+test "at a terminal, save and open ask as a split does" with scenarios {
+  (line, question) = each(("save b", "Replace b.zones?"), ("open b", "Discard unsaved changes?"))
+  with_tool(() => {
+    write_file("b.zones", "end\n")
+    process = start_at_terminal()
+    press(process, "{line}\r", "{question} [y/N]")
+    press(process, "\r", "Nothing was changed.")
+    expect read_file("b.zones") == "end\n"
   })
 }
 

@@ -93,7 +93,7 @@ pub fn Session.step(edit self) -> Bool {
       and asks_before_splitting(old @design.plan, @design.plan)
   }
 
-  line = @dialog.read_line() else return false
+  line = @dialog.read_line() else return not @may_stop()
   command = commands.parse(line) else return true
   {
     @run(command) catch NothingPicked(_) { Console.print("No heads were picked.") }
@@ -101,7 +101,12 @@ pub fn Session.step(edit self) -> Bool {
     fail Mistake { message: report.describe_refusal(refusal) }
   }
 
-  command is not :quit
+  command is not :quit or not @may_stop()
+}
+
+// Only a designer who types is asked about unsaved changes.
+fn Session.may_stop(edit self) -> Bool {
+  not @dialog.is_typed or @archive.may_discard(@design.plan, @depths, edit @dialog)
 }
 
 spec fn names_in(command: Command) -> [Text]? {

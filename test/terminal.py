@@ -1,0 +1,86 @@
+#!/usr/bin/env python3
+# Tests Ctrl-D and a hang-up with the built program, $PROGRAM, on a real terminal.
+import fcntl
+import os
+import pty
+import select
+import signal
+import subprocess
+import termios
+
+CTRL_D = "\x04"
+QUESTION = "Discard unsaved changes?"
+PATIENCE = 30  # seconds
+
+
+class Session:
+    """A session with an unsaved change, which is waiting for a command."""
+
+    def __init__(self, term, on_hangup=signal.SIG_DFL):
+        def take_terminal():
+            os.setsid()
+            fcntl.ioctl(0, termios.TIOCSCTTY, 0)
+            signal.signal(signal.SIGHUP, on_hangup)
+
+        self.keyboard, device = pty.openpty()
+        self.process = subprocess.Popen(
+            [os.environ["PROGRAM"]], stdin=device, stdout=device, stderr=device,
+            env={"TERM": term}, preexec_fn=take_terminal)
+        os.close(device)
+        self.press("", "> ")
+        self.press("supply 1\r", "> ")
+
+    def __enter__(self):
+        return self
+
+    def __exit__(self, *_):
+        self.process.kill()
+
+    def press(self, keys, *expected):
+        """Types the keys, and waits for the terminal to show each text in turn."""
+        os.write(self.keyboard, keys.encode())
+        shown = b""
+        for text in expected:
+            while text.encode() not in shown:
+                assert select.select([self.keyboard], [], [], PATIENCE)[0], (text, shown)
+                shown += os.read(self.keyboard, 4096)
+            shown = shown.split(text.encode(), 1)[1]
+
+    def ask(self, keys, term):
+        """Types keys that bring up the question, and waits until it's ready for an answer."""
+        self.press(keys, QUESTION, "> " if term == "dumb" else "[y/N]")
+
+    def exit_code(self):
+        return self.process.wait(PATIENCE)
+
+
+for term in ["xterm", "dumb"]:
+    # Only a yes stops, however often Ctrl-D is pressed.
+    with Session(term) as session:
+        session.ask(CTRL_D, term)
+        session.press("no\r", "Nothing was changed.", "> ")
+        for _ in range(3):
+            session.ask(CTRL_D, term)
+            session.press(CTRL_D, "input ended" if term == "dumb" else "Nothing was changed.", "> ")
+        session.ask(CTRL_D, term)
+        session.press("yes\r")
+        assert session.exit_code() == 0
+
+    # After a no, the design is still there to save, and then there's nothing to ask.
+    with Session(term) as session:
+        session.ask(CTRL_D, term)
+        session.press("n\r", "Nothing was changed.", "> ")
+        session.press(f"save {term}\r", f"Saved {term}.zones.", "> ")
+        session.press(CTRL_D)
+        assert session.exit_code() == 0
+        assert open(f"{term}.zones").read().startswith("supply 1.00\n")
+
+    # A hang-up ends the session, even during the question. If the signal is ignored, it ends as it
+    # does for any input that can't be read.
+    for on_hangup, exit_code in [(signal.SIG_DFL, -signal.SIGHUP), (signal.SIG_IGN, 2)]:
+        for keys in ["", "quit\r", CTRL_D]:
+            with Session(term, on_hangup) as session:
+                if keys:
+                    session.ask(keys, term)
+                os.close(session.keyboard)
+                assert session.exit_code() == exit_code, (term, on_hangup, keys)
