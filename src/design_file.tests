@@ -1,5 +1,7 @@
+import random
 import unicode
 import ./limits { Flow, Rate }
+import ./model
 import ./watering { Depth }
 
 fn rewritten(contents: [u8]) -> Text {
@@ -130,4 +132,37 @@ test "what's written reads back as the same design, whatever its names and numbe
   (design, depths) = read(write(plan, draft.depths))
   expect design.plan == plan and depths.standard == standard
   expect depths.by_planting.entry_list() == draft.depths.by_planting.entry_list()
+}
+
+// Returns up to three names, of which h5 is no head's.
+fn some_names(edit rng: random.Rng) -> List<Text> {
+  List.filled_by((2 + rng.below(8)) / 3, _ => "h{rng.below(21) / 4}")
+}
+
+test "an edited file opens just when the model says, and as its design" (seed: u64) {
+  var rng = random.new(seed)
+  for _ in 0..50 {
+    heads = List.filled_by(5, at => model.Head {
+      name: "h{at}",
+      flow: 100 + 100 * rng.below(3),
+      rate: 100 + 5 * rng.below(4),
+      planting: if rng.below(2) == 0 { "lawn" } else { "roses" },
+    })
+
+    garden = model.Garden { supply: 299 + 100 * rng.below(4) + rng.below(2), valves: 3, heads }
+    zone_lines = List.filled_by(rng.below(4), _ => (1 + rng.below(4), some_names(edit rng)))
+    pinned_lines = List.filled_by(rng.below(5) / 2, _ => some_names(edit rng))
+
+    var lines = garden.saved().lines().map(line => "{line}")
+    for line in zone_lines.map(((zone, names)) => "zone {zone} {names.join(" ")}")
+        + pinned_lines.map(names => "pinned {names.join(" ")}") {
+      lines.insert(rng.below(lines.size), line)
+    }
+
+    if garden.opened(zone_lines, pinned_lines) is some(expected) {
+      expect rewritten(lines.join("\n")) == expected.saved()
+    } else {
+      expect read(lines.join("\n")) fails Fault { line_number: some(_), .. }
+    }
+  }
 }

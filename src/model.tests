@@ -169,3 +169,40 @@ pub fn Garden.printed(self) -> Text {
 
   text
 }
+
+fn names_of(heads: [Head]) -> Text { heads.map(head => head.name).join(" ") }
+
+// What `save` writes, once the supply and the valves are set.
+pub fn Garden.saved(self) -> Text {
+  var text = "supply {decimal(@supply)}\nvalves {@valves}\ntolerance {@tolerance.words()}\n"
+  text.add("depth {decimal(@depth)}\n")
+  for planting, depth in @own_depths { text.add("depth {decimal(depth)} {planting}\n") }
+  for head in @heads {
+    text.add("head {head.name} {decimal(head.flow)} {decimal(head.rate)} {head.planting}\n")
+  }
+
+  for zone in @zones() { text.add("zone {zone} {names_of(@members(zone))}\n") }
+  pinned = @heads.filter(head => head.is_pinned)
+  if not pinned.is_empty() { text.add("pinned {names_of(pinned)}\n") }
+  text + "end\n"
+}
+
+// Gives the heads the zones and pins that a file's lines do. Returns none if that has to be
+// refused.
+pub fn Garden.opened(self, zone_lines: [(Int, List<Text>)], pinned_lines: [List<Text>]) -> Garden? {
+  lists = zone_lines.map(line => line.1) + pinned_lines
+  is_known = lists.all(names => names.all(name => @heads.any(head => head.name == name)))
+  if not is_known or lists.any(names => names.is_empty()) { return none }
+
+  placed = zone_lines.flat_map(line => line.1)
+  pinned = pinned_lines.flat_map(names => names)
+  if Set.of(placed).size < placed.size or not pinned.all(name => placed.has(name)) { return none }
+  if Set.of(zone_lines.map(line => line.0)).size < zone_lines.size { return none }
+
+  var after = @with_pins(pinned, true)
+  for edit head in after.heads {
+    head.zone = zone_lines.first_where(line => line.1.has(head.name))?.0 else 0
+  }
+
+  if after.keeps_limits() { after } else { none }
+}

@@ -2,7 +2,7 @@
 // typed. The program only gets to choose the zone of a head that needs one. Everything else that it
 // prints, asks or refuses has to be just what the model says.
 import tasks
-import server/scenarios { HostProcess, start_command }
+import server/scenarios { HostProcess, read_file, start_command, write_file }
 import ./main
 import ./model { Garden, Head, Tolerance, decimal }
 
@@ -18,6 +18,11 @@ data Sprinkler { flow: Level, rate: Level, planting: Planting }
 // A position wraps around the list that's offered.
 type Pick = one(Name) | two(Name, Name) | from_list(Position, Position) | nothing
 type Answer = yes | no | nonsense
+
+type Slot = first | second
+
+// `annotate` is the designer adding a comment to a file in an editor.
+type FileStep = save(Slot?) | open(Slot) | annotate(Slot)
 
 type Step =
   | add(Name, Sprinkler)
@@ -35,14 +40,24 @@ type Step =
   | regroup
   | plan
   | stray_yes
+  | file(FileStep)
 
 // What the program wrote after one line.
 data Reply { text: Text = "", is_refused: Bool = false }
 
 const refused = Reply { is_refused: true }
 
-// `answer` is what to say if the program asks about a split.
-type Run { process: HostProcess, garden: Garden, answer: Answer = :no }
+data File { slot: Slot, text: Text, garden: Garden }
+
+// `answer` is what to say if the program asks a question. `last` is the file that was last saved or
+// opened, as it was then.
+type Run {
+  process: HostProcess,
+  garden: Garden,
+  answer: Answer = :no,
+  files: Map<Slot, File> = Map(),
+  last: File? = none,
+}
 
 fn Run.send(self, line: Str) -> Reply {
   (printed, errors) = (@process.stdout().size, @process.stderr().size)
@@ -132,6 +147,17 @@ fn with_moves(garden: Garden, reply: Reply) -> Garden {
   after
 }
 
+// Answers a question. `done` is what a yes should print.
+fn Run.agrees(self, done: Str = "") -> Bool {
+  expect @send(@answer.name) == match @answer {
+    :yes => Reply { text: done }
+    :no => Reply { text: "Nothing was changed.\n" }
+    :nonsense => refused
+  }
+
+  @answer is :yes
+}
+
 // Checks that the moves were listed, and that a split was asked about, and answers that question.
 fn Run.conclude(edit self, reply: Reply, after: Garden, picked: [Text]) {
   var moves = ""
@@ -149,14 +175,10 @@ fn Run.conclude(edit self, reply: Reply, after: Garden, picked: [Text]) {
     zones =
       "{if splits.size == 1 { "zone" } else { "zones" }} {splits.map(zone => "{zone}").join(", ")}"
     expect reply == Reply { text: "{moves}Split {zones}? (yes or no)\n" }
-    expect @send(@answer.name) == match @answer {
-      :yes => Reply {}
-      :no => Reply { text: "Nothing was changed.\n" }
-      :nonsense => refused
-    }
+    if not @agrees() { return }
   }
 
-  if splits.is_empty() or @answer is :yes { @garden = after }
+  @garden = after
 }
 
 // Checks a change against the model's, in which the displaced heads have no zone yet.
@@ -295,6 +317,49 @@ fn Run.plan(edit self) {
   expect reply == Reply { text: after.printed() + hint }
 }
 
+// Checks that a command went ahead and printed `done`, or else asked first. Returns false if it was
+// called off.
+fn Run.goes_ahead(self, reply: Reply, should_ask: Bool, question: Str, done: Str) -> Bool {
+  expect reply == Reply { text: if should_ask { "{question} (yes or no)\n" } else { "{done}" } }
+  not should_ask or @agrees(done)
+}
+
+fn Run.save(edit self, given: Slot?) {
+  reply = @send("save {given?.name else ""}")
+  slot = given else @last?.slot else {
+    expect reply == refused
+    return
+  }
+
+  is_foreign =
+    @files.get(slot) is some(found) and (@last?.slot != slot or @last?.text != found.text)
+  name = "{slot.name}.zones"
+  if not @goes_ahead(reply, is_foreign, "Replace {name}?", "Saved {name}.\n") { return }
+  file = File { slot, text: @garden.saved(), garden: @garden }
+  @files[slot] = file
+  @last = file
+}
+
+fn Run.open(edit self, slot: Slot) {
+  reply = @send("open {slot.name}")
+  file = @files.get(slot) else {
+    expect reply == refused
+    return
+  }
+
+  is_unsaved = @last?.garden.saved() != @garden.saved()
+  if @goes_ahead(reply, is_unsaved, "Discard unsaved changes?", "Opened {slot.name}.zones.\n") {
+    @garden = file.garden
+    @last = file
+  }
+}
+
+fn Run.annotate(edit self, slot: Slot) {
+  edit file = @files.get(slot) else return
+  file.text.add("# checked\n")
+  write_file("{slot.name}.zones", file.text)
+}
+
 fn Run.do_step(edit self, step: Step, answer: Answer) {
   @answer = answer
   match step {
@@ -314,9 +379,15 @@ fn Run.do_step(edit self, step: Step, answer: Answer) {
     :regroup => _ = @regroup()
     :plan => @plan()
     :stray_yes => expect @send("yes") == refused
+    :file(:save(slot)) => @save(slot)
+    :file(:open(slot)) => @open(slot)
+    :file(:annotate(slot)) => @annotate(slot)
   }
 
   expect @look() == list_of("remove", @garden.heads)
+  for slot in Slot.all {
+    expect read_file("{slot.name}.zones") == @files.get(slot)?.text
+  }
 }
 
 // A step, the answer to any question, and whether to print the plan afterward.
@@ -357,4 +428,20 @@ test "a session that begins by mixing a zone does just what the rules say" (
   step: Step = if is_pinned { :pin(:two(:a, :b), 1) } else { :move(:two(:a, :b), 1) }
   mix = Turn { step, answer: :no, prints_plan: true }
   check_session(pair + other_heads[..], [mix] + turns[..])
+}
+
+// Random steps seldom open a file that was saved.
+test "a session that often saves and opens does just what the rules say" (
+  heads: [Sprinkler; 4],
+  rounds: [(Turn, [(FileStep, Answer); 2]); 5],
+) with scenarios {
+  var turns: List<Turn> = [Turn { step: :file(:save(:first)), answer: :no, prints_plan: true }]
+  for (turn, file_steps) in rounds {
+    turns.push(turn)
+    for (step, answer) in file_steps {
+      turns.push(Turn { step: :file(step), answer, prints_plan: false })
+    }
+  }
+
+  check_session(heads, turns)
 }
