@@ -1,8 +1,9 @@
 // The text of a .zones file, which the designer may edit.
+import ./changes
 import ./commands { Mistake }
-import ./design { Design }
+import ./design { Design, is_named }
 import ./limits { Limits }
-import ./plan { Entry, Plan, Zone }
+import ./plan { Entry, Head, Plan, Zone, has_same_heads }
 import ./report
 import ./watering { Depths }
 
@@ -98,11 +99,38 @@ fn Draft.add_line(edit self, line_number: Int, line: Str) {
 fn Listing.fault(self, message: Str) -> Fault { Fault { line_number: @line_number, message } }
 
 fn Listing.find(self, design: Design, name: Str) -> Size {
+  claim if succeeds {
+    result < design.plan.entries.size
+      and every i, entry in design.plan.entries { is_named(entry.head, name) == (i == result) }
+  }
+
   design.find(name) else fail @fault("there's no head named {name}")
 }
 
+spec fn is_among(head: Head, names: [Text]) -> Bool {
+  any name in names { is_named(head, name) }
+}
+
+// Whether the named heads had no zone and now have this one, and no other head has changed.
+spec fn puts_just(names: [Text], zone: Zone, before: Plan, after: Plan) -> Bool {
+  after.limits == before.limits
+    and has_same_heads(before, after)
+    and every i, was in before.entries {
+      if is_among(was.head, names) {
+        was.zone is none and after.entries[i] == Entry { ..was, zone }
+      } else {
+        after.entries[i] == was
+      }
+    }
+}
+
 fn put_listed(edit plan: Plan, design: Design, zone: Zone, listing: Listing) {
-  for name in listing.names {
+  proved require has_same_heads(design.plan, plan)
+  claim if succeeds { puts_just(listing.names, zone, old plan, plan) }
+
+  for at, name in listing.names {
+    invariant puts_just(listing.names[..at], zone, old plan, plan)
+
     index = listing.find(design, name)
     if plan.entries[index].zone is some(earlier) {
       fail listing.fault("{name} is already in zone {earlier}")
@@ -114,19 +142,74 @@ fn put_listed(edit plan: Plan, design: Design, zone: Zone, listing: Listing) {
   }
 }
 
+spec fn pins_just(names: [Text], before: Plan, after: Plan) -> Bool {
+  changes.moves_nothing(before, after) and every i, was in before.entries {
+    after.entries[i].is_pinned == (was.is_pinned or is_among(was.head, names))
+  }
+}
+
 fn pin_listed(edit plan: Plan, design: Design, listing: Listing) {
-  for name in listing.names {
+  proved require has_same_heads(design.plan, plan)
+  claim if succeeds { pins_just(listing.names, old plan, plan) }
+
+  for at, name in listing.names {
+    invariant pins_just(listing.names[..at], old plan, plan)
+
     index = listing.find(design, name)
     if plan.entries[index].zone is none { fail listing.fault("{name} is pinned, but has no zone") }
     plan.set_pinned(index, true)
   }
 }
 
+spec fn Draft.has_in_zone(self, head: Head, zone: Zone) -> Bool {
+  @zones.get(zone) is some(listing) and is_among(head, listing.names)
+}
+
+spec fn has_pins(plan: Plan, pins: [Listing]) -> Bool {
+  every entry in plan.entries {
+    entry.is_pinned == any listing in pins { is_among(entry.head, listing.names) }
+  }
+}
+
 fn Draft.plan(self) -> Plan {
+  claim if succeeds {
+    result.limits == @limits and has_same_heads(@design.plan, result)
+  }
+
+  // Each head has just the zone and the pin that the lines give it.
+  claim if succeeds { has_pins(result, @pins) }
+  claim if succeeds {
+    every entry in result.entries {
+      every zone: Zone { (entry.zone == zone) == @has_in_zone(entry.head, zone) }
+    }
+  }
+
   var plan = Plan(@limits)
-  for entry in @design.plan.entries { plan.add(entry.head) }
-  for zone, listing in @zones { put_listed(edit plan, @design, zone, listing) }
-  for listing in @pins { pin_listed(edit plan, @design, listing) }
+  for at, entry in @design.plan.entries {
+    invariant plan.limits == @limits and plan.entries.size == at
+    invariant every i, now in plan.entries { now == Entry { head: @design.plan.entries[i].head } }
+
+    plan.add(entry.head)
+  }
+
+  for zone, listing in @zones {
+    invariant plan.limits == @limits and has_same_heads(@design.plan, plan) and has_pins(plan, [])
+    invariant every entry in plan.entries {
+      every done: Zone {
+        (entry.zone == done) == (@has_in_zone(entry.head, done) and not _rest.has(done))
+      }
+    }
+
+    put_listed(edit plan, @design, zone, listing)
+  }
+
+  spec placed = plan
+  for at, listing in @pins {
+    invariant changes.moves_nothing(placed, plan) and has_pins(plan, @pins[..at])
+
+    pin_listed(edit plan, @design, listing)
+  }
+
   plan
 }
 
@@ -137,6 +220,12 @@ fn as_typed(line: [u8]) -> [u8] {
 }
 
 pub fn read(contents: [u8]) -> (Design, Depths) {
+  claim if succeeds {
+    any Draft.plan(draft) returned plan {
+      draft.has_ended and result.0.plan == plan and identical(result.1, draft.depths)
+    }
+  }
+
   var draft = Draft { design: Design.new() }
   for index, bytes in contents.split('\n').list() {
     draft.add_line(index + 1, commands.decode(as_typed(bytes))) catch mistake {

@@ -23,8 +23,16 @@ pub fn Archive.new() -> Archive {
   Archive { last_file: none, plan: Design.new().plan, depths: Depths {} }
 }
 
+// Whether a design has no unsaved changes.
+pub spec fn is_saved(archive: Archive, plan: Plan, depths: Depths) -> Bool {
+  plan == archive.plan and identical(depths, archive.depths)
+}
+
 // The depths' order shows in the plan, and a Map's == would ignore it.
 fn Archive.has(self, plan: Plan, depths: Depths) -> Bool {
+  claim result == is_saved(self, plan, depths)
+
+  proof maps_go_by_entries()
   plan == @plan
     and depths.standard == @depths.standard
     and depths.by_planting.entry_list() == @depths.by_planting.entry_list()
@@ -32,6 +40,14 @@ fn Archive.has(self, plan: Plan, depths: Depths) -> Bool {
 
 // Returns false if the design has unsaved changes, and the designer wants to keep them.
 pub fn Archive.may_discard(self, plan: Plan, depths: Depths, edit dialog: Dialog) -> Bool {
+  claim if is_saved(self, plan, depths) {
+    succeeds and result and Dialog.confirm never called
+  } else if succeeds {
+    Dialog.confirm returned result
+  }
+
+  claim Dialog.confirm.calls.size <= 1
+
   @has(plan, depths) or dialog.allows("Discard unsaved changes?")
 }
 
@@ -49,6 +65,24 @@ fn Archive.may_replace(self, name: Str, seen: Snapshot) -> Bool {
 
 // Returns false if the designer would rather keep the file that has this name.
 fn Archive.write(self, file: File, edit dialog: Dialog) -> Bool {
+  // Without a yes, it replaces only the last file, and only if that's as it was.
+  claim never uses files except [files.read, io.save, Snapshot.replace_if_unchanged]
+  claim before io.save(path, contents, _) {
+    Dialog.confirm returned true and path_of(file.name) returned path and contents == file.contents
+  }
+
+  claim before Snapshot.replace_if_unchanged(seen, path, contents, _) {
+    path_of(file.name) returned path and contents == file.contents and match seen.bytes {
+      some(found) => @last_file is some(last) and last.name == file.name and last.contents == found
+      none => true
+    }
+  }
+
+  claim if succeeds {
+    result == (io.save returned _ or Snapshot.replace_if_unchanged returned _)
+      and result != (Dialog.confirm returned false)
+  }
+
   path = path_of(file.name)
 
   // A file that may not be read can't be compared, so it's asked about.
@@ -72,6 +106,23 @@ fn Archive.write(self, file: File, edit dialog: Dialog) -> Bool {
 
 // With no name, it saves to the last file.
 pub fn Archive.save(edit self, given_name: Text?, plan: Plan, depths: Depths, edit dialog: Dialog) {
+  claim never uses files except [Archive.write]
+  claim before Archive.write(archive, file, _) {
+    archive.last_file == (old self).last_file
+      and file.name == (given_name else archive.last_file?.name)
+      and any design_file.write(written, its_depths) returned text {
+        written == plan and identical(its_depths, depths) and file.contents == text.bytes
+      }
+  }
+
+  // A design counts as saved only once it has been written.
+  claim if fails or Dialog.confirm returned false {
+    identical(self, old self)
+  } else {
+    is_saved(self, plan, depths)
+      and any Archive.write(_, file, _) returned true { @last_file == file }
+  }
+
   name = given_name
     else @last_file?.name
     else fail Mistake { message: "nothing has been saved or opened yet, so give a name: save NAME" }
@@ -89,6 +140,28 @@ pub fn Archive.open(
   edit depths: Depths,
   edit dialog: Dialog,
 ) {
+  claim never uses files except [files.read]
+
+  // The question is only asked of a file that has proved good.
+  claim before Dialog.confirm(_, _) { design_file.read returned _ }
+  claim before design_file.read(contents) {
+    any io.read(path, _) returned found { path_of(name) returned path and found == contents }
+  }
+
+  claim if fails or Dialog.confirm returned false {
+    identical(self, old self) and design.plan == (old design).plan and identical(depths, old depths)
+  } else {
+    (is_saved(old self, (old design).plan, old depths) or Dialog.confirm returned true)
+      and is_saved(self, design.plan, depths)
+      and any design_file.read(contents) returned opened {
+        design.plan == opened.0.plan
+          and identical(depths, opened.1)
+          and @last_file is some(file)
+          and file.name == name
+          and file.contents == contents
+      }
+  }
+
   contents = io.read(path_of(name)) catch error { fail cannot("open", name, error) }
   (new_design, new_depths) = design_file.read(contents) catch fault {
     fail Mistake { message: fault.describe(name) }

@@ -9,7 +9,7 @@ import ./placing
 import ./plan { Entry, Plan, Zone, is_in_mixed_zone, keeps_pins, mixes_nothing }
 import ./regrouping
 import ./report
-import ./saving { Archive }
+import ./saving { Archive, is_saved }
 import ./splits { splits_nothing }
 import ./watering { Depth, Depths, OwnDepth }
 
@@ -22,7 +22,14 @@ pub fn Session.new() -> Session {
 }
 
 spec fn is_unchanged(before: Session, after: Session) -> Bool {
-  after.design.plan == before.design.plan and identical(after.depths, before.depths)
+  after.design.plan == before.design.plan
+    and identical(after.depths, before.depths)
+    and identical(after.archive, before.archive)
+}
+
+// Whether it's safe to drop a session's design.
+spec fn is_saved_or_given_up(session: Session) -> Bool {
+  is_saved(session.archive, session.design.plan, session.depths) or Dialog.confirm returned true
 }
 
 spec fn was_picked(index: Int) -> Bool {
@@ -85,13 +92,22 @@ pub fn Session.step(edit self) -> Bool {
   // A refused line changes nothing.
   claim if fails { is_unchanged(old self, self) }
 
-  // Whatever a line does, it keeps the rules on heads, pins, mixed zones and splits.
+  // Whatever a line does, it keeps the rules on heads, pins, mixed zones and splits. Only `open`
+  // replaces the whole design.
   claim is_unchanged(old self, self) or any commands.parse returned some(command) {
-    loses_no_head(command, old @design.plan, @design.plan)
-      and holds_pins(command, old @design.plan, @design.plan)
-      and mixes_only_by_hand(command, old @design.plan, @design.plan)
-      and asks_before_splitting(old @design.plan, @design.plan)
+    if command is :open(_) {
+      is_saved_or_given_up(old self)
+    } else {
+      loses_no_head(command, old @design.plan, @design.plan)
+        and holds_pins(command, old @design.plan, @design.plan)
+        and mixes_only_by_hand(command, old @design.plan, @design.plan)
+        and asks_before_splitting(old @design.plan, @design.plan)
+    }
   }
+
+  // A designer who types doesn't lose unsaved changes by stopping, unless they say yes.
+  claim if succeeds and not result and @dialog.is_typed { is_saved_or_given_up(self) }
+  claim never uses files except [files.read, Archive.save]
 
   line = @dialog.read_line() else return not @may_stop()
   command = commands.parse(line) else return true
@@ -140,7 +156,7 @@ spec fn is_done(command: Command, before: Plan, after: Plan, picked: [Size]) -> 
     :split(_, zone) => after.limits == limits
       and keeps_pins(before, after)
       and changes.is_split(before, after, picked, zone)
-    :open(_) => any design_file.read returned (opened, _) { after == opened.plan }
+    :open(_) => any design_file.read returned opened { after == opened.0.plan }
     :set_depth(_) | :set_own_depth(_, _) | :clear_own_depth(_, _) | :save(_) | :help | :quit =>
       after == before
   }
@@ -173,7 +189,7 @@ fn Session.run(edit self, command: Command) {
     any Session.pick returned picked { is_done(command, old @design.plan, @design.plan, picked) }
   }
 
-  claim if succeeds {
+  claim if succeeds and command is not :open(_) {
     every planting: Text {
       @depths.of(planting) == depth_after(command, old @depths, planting)
     }
@@ -181,7 +197,7 @@ fn Session.run(edit self, command: Command) {
 
   // A planting that's given a depth has its own until it's taken away, even if that's the standard
   // one.
-  claim if succeeds {
+  claim if succeeds and command is not :open(_) {
     every planting: Text {
       @depths.by_planting.get(planting) == own_depth_after(command, old @depths, planting)
     }
@@ -191,10 +207,26 @@ fn Session.run(edit self, command: Command) {
     succeeds == (old @depths).by_planting.has(planting)
   }
 
-  claim loses_no_head(command, old @design.plan, @design.plan)
-  claim holds_pins(command, old @design.plan, @design.plan)
-  claim mixes_only_by_hand(command, old @design.plan, @design.plan)
-  claim asks_before_splitting(old @design.plan, @design.plan)
+  claim command is :open(_) or loses_no_head(command, old @design.plan, @design.plan)
+  claim command is :open(_) or holds_pins(command, old @design.plan, @design.plan)
+  claim command is :open(_) or mixes_only_by_hand(command, old @design.plan, @design.plan)
+  claim command is :open(_) or asks_before_splitting(old @design.plan, @design.plan)
+
+  // `open` takes the file's depths too, and discards unsaved changes only after a yes.
+  claim if command is :open(_) and not is_unchanged(old self, self) {
+    is_saved_or_given_up(old self)
+      and any design_file.read returned opened { identical(@depths, opened.1) }
+  }
+
+  // Only `save` and `open` change which design counts as saved, and then it's the one in force.
+  claim identical(@archive, old @archive)
+    or (command is :save(_) | :open(_) and is_saved(@archive, @design.plan, @depths))
+
+  claim before Archive.save(_, name, plan, depths, _) {
+    command == :save(name) and plan == old @design.plan and identical(depths, old @depths)
+  }
+
+  claim before Archive.open(_, name, _, _, _) { command is :open(given) and given == name }
 
   // The heads that count as picked are those that the designer gave for this command.
   claim Session.pick.calls.size <= 1
