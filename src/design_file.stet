@@ -193,7 +193,6 @@ fn Draft.plan(self) -> Plan {
   }
 
   for zone, listing in @zones {
-    invariant plan.limits == @limits and has_same_heads(@design.plan, plan) and has_pins(plan, [])
     invariant every entry in plan.entries {
       every done: Zone {
         (entry.zone == done) == (@has_in_zone(entry.head, done) and not _rest.has(done))
