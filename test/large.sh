@@ -27,6 +27,7 @@ supply 40
 regroup
 yes
 plan
+save course
 END
 } > in
 
@@ -38,3 +39,9 @@ sed -n 1p totals | grep -q '^3,000 of 3,000 heads placed'
 sed -n 2p totals | grep -q '^2,[0-9]* of 3,000 heads placed, on 250 valves'
 sed -n 3p totals | grep -q '^2,998 of 2,998 heads placed'
 awk '/^Supply/ { supply = $2 } /^Zone/ && $3 + 0 > supply + 0 { print; exit 1 }' out
+
+# Another session gets the same plan from the file, and saves the same file.
+printf 'open course\nplan\nsave copy\n' | "$PROGRAM" | sed '1d;$d' > reopened
+grep -q '^2,998 of 2,998 heads placed' reopened
+sed '$d' out | tail -n "$(wc -l < reopened)" | cmp - reopened
+cmp course.zones copy.zones

@@ -29,3 +29,14 @@ code=0
 "$PROGRAM" < . 2> err || code=$?
 test "$code" = 2
 grep -q '^zones: ' err
+
+# A link is opened but not written through, and a named pipe doesn't hold the session up.
+echo end > real.zones
+ln -s real.zones link.zones
+mkfifo pipe.zones
+code=0
+printf 'open link\nsave\nopen pipe\nsave pipe\n' | "$PROGRAM" > out 2> err || code=$?
+test "$code" = 1
+test "$(cat out)" = 'Opened link.zones.'
+test "$(grep -c "^line [234]: can't " err)" = 3
+test "$(cat real.zones)" = end

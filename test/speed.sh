@@ -35,3 +35,13 @@ depths=$(awk 'BEGIN {
 }')
 check 3000 1 1.5 '"bed" i' '^No head waters "bed6000"' "$depths"
 test "$(grep -c '^No head waters' out)" = 1500
+
+# A file with a zone, a pin and a depth for each head.
+awk 'BEGIN {
+  print "supply 12\nvalves 3000"
+  for (i = 1; i <= 3000; i++)
+    print "head h" i, "7 1.5 bed" i "\ndepth 1 bed" i "\nzone " i, "h" i "\npinned h" i
+  print "end"
+}' > big.zones
+printf 'open big\nsave\nopen big\nplan\n' | "$PROGRAM" > out
+grep -q '^3,000 of 3,000 heads placed, on 3,000 valves' out
