@@ -143,6 +143,8 @@ test "a save that fails is refused, and changes neither the file nor which is la
 }
 
 test "a crash or a failing disk leaves the old file or the new one" with scenarios {
+  set_time_limit(120s)
+
   // A second run finds new.zones there, and needs the yes.
   lines = each("save smith\nyes\n", "save new\nyes\n")
   with_tool(() => {
