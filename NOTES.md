@@ -1,7 +1,11 @@
 # Notes
 
 ## Open questions about the spec
-None.
+- What should `change` do if the new figures would take a zone over the supply or the tolerance? The
+  ticket says that a changed head keeps its zone, and rules 2 and 3 still have to hold. For now it acts
+  as `move` does. The picked heads stay, and the unpinned heads that they no longer fit with are pushed
+  out, after a yes to the split. If the picked heads wouldn't fit even with just the pinned ones, the
+  line is refused. Would you rather it were always refused, or that the changed head left?
 
 ## Rules that must always hold
 1. Every head that I entered is in exactly one zone, or is listed with the one reason that's true of it.
@@ -21,6 +25,8 @@ None.
 12. `open` discards no unsaved change, and `save` overwrites nothing that I haven't saved or opened,
     unless I say yes.
 13. Neither a failed save nor a crash leaves a file half written.
+14. With `change`, either every head that I picked gets the new figures, or nothing changes.
+15. `change` alters no other head's flow or rate, and no head's name, planting or place among the heads.
 
 ## Other rules
 - The tolerance is a percentage or a rate, and its unit has to be written. A percentage is of the
@@ -34,7 +40,11 @@ None.
 - Flows, rates and depths are above 0. A number that isn't whole hundredths is refused, not rounded.
 - A head's name is one word, and a planting is the rest of its line. Neither depends on case, and
   plantings are printed as they were typed, in lower case. Two heads can't share a name.
-- To change a head, remove it and add it again.
+- `change` prints its lines in the order that the heads were entered, and none for a head that has
+  those figures already. If it would split a zone, they come before the moves and the question.
+- A head that's picked for `change` keeps its zone and its pin even if its figures stay the same. One
+  without a zone may get any figures, and waits for `plan`.
+- To give a head another name or planting, remove it and add it again.
 - A new head has no zone until `plan`, `regroup`, `move` or `pin` gives it one.
 - A zone has its valve's number, and an emptied zone doesn't renumber the others.
 - Heads that are moved or pinned into a zone push out the unpinned heads that they don't fit with.
