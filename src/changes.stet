@@ -2,7 +2,7 @@
 // replaces the old one.
 part proofs/changes
 
-import ./limits { Limits }
+import ./limits { Flow, Limits, Rate }
 import ./placing
 import ./plan {
   Entry, Head, Misfit, Plan, Zone, fits, has_same_heads, is_in_mixed_zone, keeps_other_pins,
@@ -293,4 +293,35 @@ pub fn split(plan: Plan, picked: [Size], zone: Zone) -> Plan {
 
   valve = plan.free_valve() else fail Refusal.no_free_valve
   move(plan, picked, valve)
+}
+
+// The picked heads get this flow and rate. They keep their zones and pins, and push out any
+// unpinned heads that they no longer fit with.
+pub fn with_figures(plan: Plan, picked: [Size], flow: Flow, rate: Rate) -> Plan {
+  require every index in picked { index < plan.entries.size }
+
+  zones = Set.of(picked.filter_map(index => plan.entries[index].zone))
+  var after = copy plan
+  for index, entry in plan.entries {
+    if picked.has(index) {
+      after.set_pinned(index, false)
+      after.lift(index)
+      after.set_figures(index, flow, rate)
+    } else if not entry.is_pinned and entry.zone is some(zone) and zones.has(zone) {
+      after.lift(index)
+    }
+  }
+
+  for index, entry in plan.entries {
+    if picked.has(index) and entry.zone is some(zone) {
+      if after.put(index, zone) is some(misfit) {
+        fail Refusal.does_not_fit(entry.head.name, zone, misfit)
+      }
+
+      after.set_pinned(index, entry.is_pinned)
+    }
+  }
+
+  restore(plan, edit after, picked)
+  after
 }

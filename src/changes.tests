@@ -81,3 +81,41 @@ test "picked heads of two plantings may be split off together" {
   heads = [(head("a", 1), 1), (head("rose", 1, 1, "roses"), 1), (head("b", 1), 1)]
   expect zones_of(split(plan_of(small, heads), [0, 1], 1)) == [2, 2, 1]
 }
+
+test "new figures that fit change nothing else, though the heads fit only if they change together" {
+  changed = with_figures(pin(garden(), [3], 2), [3, 2, 3], 5, 2)
+  expect changed.entries
+    == garden().entries[..2] + [
+      Entry { head: head("c", 5, 2), zone: 2 },
+      Entry { head: head("d", 5, 2), zone: 2, is_pinned: true },
+    ]
+}
+
+test "new figures give no head a zone that had none" {
+  waiting = plan_of(small, [(head("a", 9), 1), (head("b", 2), 0), (head("c", 2), 0)])
+  expect zones_of(with_figures(waiting, [0, 1], 1, 1)) == [1, 0, 0]
+  expect with_figures(waiting, [1], 99, 9).entries[1] == Entry { head: head("b", 99, 9) }
+}
+
+test "a changed head pushes out the unpinned heads that it no longer fits with" {
+  expect zones_of(with_figures(garden(), [1], 5.01, 1)) == [3, 1, 2, 2]
+  expect zones_of(with_figures(garden(), [0], 5, 2)) == [1, 3, 2, 2]
+  expect zones_of(with_figures(garden(), [1, 3], 8, 1)) == [3, 1, 3, 2]
+}
+
+test "figures that a head's zone can't have are refused" {
+  expect with_figures(garden(), [0], 10.01, 1) fails :does_not_fit("a", 1, :over_supply)
+  expect with_figures(garden(), [0, 2, 3], 6, 1) fails :does_not_fit("d", 2, :over_supply)
+  expect with_figures(pin(garden(), [3], 2), [2], 3, 2) fails :does_not_fit("c", 2, :rate_mismatch)
+}
+
+test "a head that new figures push out doesn't land in a mixed zone" {
+  heads = [
+    (head("a", 1), 1),
+    (head("rose", 1, 1, "roses"), 1),
+    (head("b", 5), 2),
+    (head("c", 5), 2),
+  ]
+  expect zones_of(with_figures(plan_of(Limits { ..small, valves: 2 }, heads), [2], 6, 1))
+    == [1, 1, 2, 0]
+}

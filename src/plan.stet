@@ -287,3 +287,15 @@ pub fn Plan.set_pinned(edit self, index: Size, is_pinned: Bool) {
 
   @entries[index].is_pinned = is_pinned
 }
+
+// Gives a head that has no zone another flow and rate.
+pub fn Plan.set_figures(edit self, index: Size, flow: Flow, rate: Rate) {
+  require index < @entries.size and @entries[index].zone is none
+  claim @limits == old @limits and @entries.size == old @entries.size
+  claim every i, was in old @entries {
+    @entries[i] == if i == index { Entry { head: Head { ..was.head, flow, rate } } } else { was }
+  }
+
+  @entries[index].head.flow = flow
+  @entries[index].head.rate = rate
+}
