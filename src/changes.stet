@@ -295,6 +295,25 @@ pub fn split(plan: Plan, picked: [Size], zone: Zone) -> Plan {
   move(plan, picked, valve)
 }
 
+// Whether the picked heads have this flow and rate and are otherwise as they were, and have
+// disturbed no more than they had to.
+pub spec fn has_new_figures(
+  before: Plan,
+  after: Plan,
+  picked: [Size],
+  flow: Flow,
+  rate: Rate,
+) -> Bool {
+  after.limits == before.limits
+    and keeps_other_pins(before, after, picked)
+    and moves_only_misfits(before, after, picked)
+    and every i, was in before.entries {
+      if picked.has(i) {
+        after.entries[i] == Entry { ..was, head: Head { ..was.head, flow, rate } }
+      }
+    }
+}
+
 // The picked heads get this flow and rate. They keep their zones and pins, and push out any
 // unpinned heads that they no longer fit with.
 pub fn with_figures(plan: Plan, picked: [Size], flow: Flow, rate: Rate) -> Plan {

@@ -1,6 +1,6 @@
 // Reads the commands that the designer types. Every number's range is checked here.
 import unicode
-import ./limits { Amount, Flow, NonNegative, Positive, Tolerance, ValveCount }
+import ./limits { Amount, Flow, NonNegative, Positive, Rate, Tolerance, ValveCount }
 import ./plan { Head, Zone }
 import ./watering { Depth, OwnDepth }
 
@@ -16,6 +16,7 @@ pub type Command =
   | set_own_depth(planting: Text, own: OwnDepth)
   | clear_own_depth(planting: Text, planting_name: Text)
   | add_head(Head)
+  | change(names: List<Text>, flow: Flow, rate: Rate)
   | remove(names: List<Text>)
   | show_plan
   | regroup
@@ -28,23 +29,24 @@ pub type Command =
   | help
   | quit
 
-table Verb  | usage: Str                    | summary: Str {
-  supply    | "supply GPM"                  | "set the flow that the supply gives"
-  valves    | "valves COUNT"                | "set how many valves the controller has"
-  tolerance | "tolerance N% | N in/h"       | "set how far apart a zone's rates may be (10%)"
-  depth     | "depth INCHES [PLANTING]"     | "set the target depth (0.50), or one planting's"
-  head      | "head NAME GPM IN/H PLANTING" | "add a head, as in: head a1 1.85 1.6 lawn"
-  remove    | "remove [HEAD...]"            | "remove heads"
-  plan      | "plan"                        | "place heads that have no zone, and print the plan"
-  regroup   | "regroup"                     | "look for a better grouping of all unpinned heads"
-  move      | "move [HEAD...] to ZONE"      | "move heads to a zone"
-  pin       | "pin [HEAD...] to ZONE"       | "move heads to a zone, and keep them there"
-  unpin     | "unpin [HEAD...]"             | "let heads move again"
-  split     | "split ZONE [HEAD...]"        | "give some of a zone's heads a free valve"
-  save      | "save [NAME]"                 | "write the design to NAME.zones, or to the last file"
-  open      | "open NAME"                   | "replace the design with the one in NAME.zones"
-  help      | "help"                        | "print this list"
-  quit      | "quit"                        | "stop"
+table Verb  | usage: Str                     | summary: Str {
+  supply    | "supply GPM"                   | "set the flow that the supply gives"
+  valves    | "valves COUNT"                 | "set how many valves the controller has"
+  tolerance | "tolerance N% | N in/h"        | "set how far apart a zone's rates may be (10%)"
+  depth     | "depth INCHES [PLANTING]"      | "set the target depth (0.50), or one planting's"
+  head      | "head NAME GPM IN/H PLANTING"  | "add a head, as in: head a1 1.85 1.6 lawn"
+  change    | "change [HEAD...] to GPM IN/H" | "give heads another flow and rate"
+  remove    | "remove [HEAD...]"             | "remove heads"
+  plan      | "plan"                         | "place heads that have no zone, and print the plan"
+  regroup   | "regroup"                      | "look for a better grouping of all unpinned heads"
+  move      | "move [HEAD...] to ZONE"       | "move heads to a zone"
+  pin       | "pin [HEAD...] to ZONE"        | "move heads to a zone, and keep them there"
+  unpin     | "unpin [HEAD...]"              | "let heads move again"
+  split     | "split ZONE [HEAD...]"         | "give some of a zone's heads a free valve"
+  save      | "save [NAME]"                  | "write the design to NAME.zones, or to the last file"
+  open      | "open NAME"                    | "replace the design with the one in NAME.zones"
+  help      | "help"                         | "print this list"
+  quit      | "quit"                         | "stop"
 }
 
 const default_depth_usage = "depth default PLANTING"
@@ -73,6 +75,10 @@ pub fn parse_count(word: Str, what: Str) -> Int {
   fail Mistake { message: "{what} has to be a whole number from 1 up, not {word}" }
 }
 
+fn parse_figures(flow: Str, rate: Str) -> (Flow, Rate) {
+  (parse_positive(flow, "the flow"), parse_positive(rate, "the precipitation rate"))
+}
+
 fn parse_spread(word: Str) -> NonNegative {
   if Amount.read(word) is some(amount) and amount >= 0 { return amount }
   fail Mistake { message: "the tolerance has to be 0 or more with up to 2 decimals, not {word}" }
@@ -93,11 +99,17 @@ fn parse_planting_name(words: [Str]) -> Text { unicode.lower(words.join(" ")) }
 
 pub fn parse_names(words: [Str]) -> List<Text> { words.map(word => "{word}") }
 
+// Reads "[HEAD...] to".
+fn parse_names_to(words: [Str]) -> List<Text>? {
+  [.., to] = words else return none
+  if to.lower_ascii() != "to" { return none }
+  parse_names(words[..words.size - 1])
+}
+
 // Reads "[HEAD...] to ZONE".
 fn parse_destination(words: [Str]) -> (List<Text>, Zone)? {
-  [.., to, zone] = words else return none
-  if to.lower_ascii() != "to" { return none }
-  (parse_names(words[..words.size - 2]), parse_count(zone, "the zone"))
+  [.., zone] = words else return none
+  (try parse_names_to(words[..words.size - 1]), parse_count(zone, "the zone"))
 }
 
 // Reads "INCHES [PLANTING]" or "default PLANTING".
@@ -137,14 +149,21 @@ fn parse_operands(verb: Verb, words: [Str]) -> Command? {
     :tolerance => :set_tolerance(try parse_tolerance(words.join(" ")))
     :depth => parse_depth(words)
     :head => {
-      [name, flow, rate, _, ..] = words else return none
+      [name, gpm, inches_per_hour, _, ..] = words else return none
+      (flow, rate) = parse_figures(gpm, inches_per_hour)
       :add_head(Head {
         name,
-        flow: parse_positive(flow, "the flow"),
-        rate: parse_positive(rate, "the precipitation rate"),
+        flow,
+        rate,
         planting: parse_planting(words[3..]),
         planting_name: parse_planting_name(words[3..]),
       })
+    }
+    :change => {
+      [.., gpm, inches_per_hour] = words else return none
+      names = try parse_names_to(words[..words.size - 2])
+      (flow, rate) = parse_figures(gpm, inches_per_hour)
+      :change(names, flow, rate)
     }
     :remove => :remove(parse_names(words))
     :plan => if words.is_empty() { :show_plan } else { none }

@@ -41,6 +41,16 @@ test "commands that pick heads" {
   expect message_for("pin a to 0") == "the zone has to be a whole number from 1 up, not 0"
 }
 
+test "change reads its names as move does, and its numbers as head does" {
+  expect parse("CHANGE a to TO .5 2") == :change(["a", "to"], 0.50, 2)
+  expect parse("change to 1 1.55") == :change([], 1, 1.55)
+  expect message_for("change {each("", "to", "to 1", "a to 1", "a 1 1", "a to 1 1 roses")}")
+    == "expected change [HEAD...] to GPM IN/H"
+
+  figures = each("0 1", "1 -1", "1.005 1", "1 ten", "99999999999999999999 1")
+  expect message_for("change a to {figures}") == message_for("head a {figures} lawn")
+}
+
 test "blank lines and comments are skipped" {
   expect parse(each("", "  ", "# head a 1 1 lawn")) is none
 }

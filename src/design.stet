@@ -84,7 +84,7 @@ pub fn Design.start_with(edit self, plan: Plan) {
   @plan = plan
 }
 
-// Replaces the plan and says which heads moved, unless that splits a zone and the designer says no.
+// Replaces the plan and says what changed, unless that splits a zone and the designer says no.
 pub fn Design.adopt(edit self, proposed: Plan, picked: [Size], edit dialog: Dialog) -> Bool {
   proved require keeps_other_pins(@plan, proposed, picked)
   claim @plan == if succeeds and result { proposed } else { old @plan }
@@ -95,11 +95,11 @@ pub fn Design.adopt(edit self, proposed: Plan, picked: [Size], edit dialog: Dial
 
   claim if splits_nothing(old @plan, proposed, picked) { succeeds and result }
 
-  moves = report.describe_moves(@plan, proposed)
+  lines = report.describe_changes(@plan, proposed)
   zones = splits.split_zones(@plan, proposed, picked)
   if zones.is_empty() {
-    for line in moves { Console.print(line) }
-  } else if not dialog.allows(report.split_question(moves, zones)) {
+    for line in lines { Console.print(line) }
+  } else if not dialog.allows(report.split_question(lines, zones)) {
     return false
   }
 

@@ -121,6 +121,7 @@ test "every way of splitting a zone asks first" with scenarios {
     ("pin b to 3", "b: zone 1 -> zone 3"),
     ("tolerance 0.05 in/h", "b: zone 1 -> zone 2"),
     ("move c to 1", "b: zone 1 -> zone 2\nc: zone 2 -> zone 1"),
+    ("change b to 6 1.6", "b: 5.00 gpm, 1.60 in/h -> 6.00 gpm, 1.60 in/h\na: zone 1 -> zone 2"),
   )
   with_tool(() => {
     expect after_garden("{line}\nn\nplan") == CommandResult {
@@ -218,6 +219,15 @@ test "at a terminal, heads are picked from a menu and a split is confirmed" with
     press(process, "quit\r", "Discard unsaved changes? [y/N]")
     process.type_text("y\r")
     expect process.wait_for_exit(1s) == 0
+  })
+}
+
+test "at a terminal, heads to change are picked from a menu" with scenarios {
+  with_tool(() => {
+    process = start_at_terminal()
+    press(process, "change to 1 1.5\r", "Heads to change")
+    press(process, "\u{1b}[B \r", "b: 5.00 gpm, 1.60 in/h -> 1.00 gpm, 1.50 in/h")
+    press(process, "plan\r", "Zone 1: 6.00 gpm, 1.50 to 1.50 in/h")
   })
 }
 
@@ -354,6 +364,7 @@ test "a plan needs the supply and the valves" with scenarios {
 test "help, and an argument" with scenarios {
   with_tool(() => {
     expect run_command("", input: "help").stdout.contains("head NAME GPM IN/H PLANTING")
+    expect run_command("", input: "help").stdout.contains("\nchange [HEAD...] to GPM IN/H ")
     expect run_command("", input: "help").stdout.contains("\ndepth default PLANTING ")
     expect run_command("", input: "help").stdout.contains(each("\nsave [NAME] ", "\nopen NAME "))
     expect run_command("--help").stdout.contains("usage")

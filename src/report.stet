@@ -10,8 +10,10 @@ pub fn describe_limits(limits: Limits) -> Text {
   "Supply {limits.supply} gpm, {valves}, rates within {limits.tolerance.describe()}."
 }
 
+fn describe_figures(head: Head) -> Text { "{head.flow} gpm, {head.rate} in/h" }
+
 pub fn describe_head(head: Head) -> Text {
-  "{head.name} ({head.flow} gpm, {head.rate} in/h, {head.planting_name})"
+  "{head.name} ({describe_figures(head)}, {head.planting_name})"
 }
 
 table describe_reason(reason: Reason) -> Str {
@@ -90,9 +92,16 @@ pub fn describe_choice(entry: Entry) -> Text {
   "{describe_head(entry.head)} {verb} {describe_zone(entry.zone)}"
 }
 
-// Returns a line for each head that changes zone.
-pub fn describe_moves(before: Plan, after: Plan) -> List<Text> {
+// Returns a line for each head that gets new figures, and then one for each that changes zone.
+pub fn describe_changes(before: Plan, after: Plan) -> List<Text> {
   var lines = List<Text>()
+  for index, was in before.entries {
+    now = after.entries[index].head
+    if now.flow != was.head.flow or now.rate != was.head.rate {
+      lines.push("{now.name}: {describe_figures(was.head)} -> {describe_figures(now)}")
+    }
+  }
+
   for index, was in before.entries {
     zone = after.entries[index].zone
     if zone != was.zone {
@@ -103,9 +112,9 @@ pub fn describe_moves(before: Plan, after: Plan) -> List<Text> {
   lines
 }
 
-pub fn split_question(moves: [Text], zones: [Zone]) -> Text {
+pub fn split_question(lines: [Text], zones: [Zone]) -> Text {
   noun = if zones.size == 1 { "zone" } else { "zones" }
-  "{moves.join("\n")}\nSplit {noun} {zones.map(zone => "{zone}").join(", ")}?"
+  "{lines.join("\n")}\nSplit {noun} {zones.map(zone => "{zone}").join(", ")}?"
 }
 
 table describe_misfit(misfit: Misfit) -> Str {

@@ -4,7 +4,7 @@ import ./commands { Command, Mistake }
 import ./design { Design }
 import ./design_file
 import ./dialog { Dialog }
-import ./limits { Limits }
+import ./limits { Flow, Limits, Rate }
 import ./placing
 import ./plan { Entry, Plan, Zone, is_in_mixed_zone, keeps_pins, mixes_nothing }
 import ./regrouping
@@ -127,7 +127,8 @@ fn Session.may_stop(edit self) -> Bool {
 
 spec fn names_in(command: Command) -> [Text]? {
   match command {
-    :remove(names) | :unpin(names) | :move(names, _) | :pin(names, _) | :split(names, _) => names
+    :remove(names) | :unpin(names) | :change(names, _, _) => names
+    :move(names, _) | :pin(names, _) | :split(names, _) => names
     else => none
   }
 }
@@ -141,6 +142,7 @@ spec fn is_done(command: Command, before: Plan, after: Plan, picked: [Size]) -> 
     :set_tolerance(tolerance) =>
       changes.has_new_limits(before, after, Limits { ..limits, tolerance })
     :add_head(head) => after.limits == limits and after.entries == before.entries + [Entry { head }]
+    :change(_, flow, rate) => changes.has_new_figures(before, after, picked, flow, rate)
     :remove(_) =>
       after.limits == limits and after.entries == design.unpicked(before.entries, picked, 0)
     :show_plan => placing.only_places(before, after) and mixes_nothing(before, after)
@@ -242,6 +244,7 @@ fn Session.run(edit self, command: Command) {
     :set_own_depth(planting, own) => @depths.by_planting[planting] = own
     :clear_own_depth(planting, name) => @depths.clear_own(planting, name)
     :add_head(head) => @design.add(head)
+    :change(names, flow, rate) => @change(names, flow, rate)
     :remove(names) => @remove(names)
     :show_plan => @show_plan()
     :regroup => @regroup()
@@ -345,6 +348,11 @@ fn Session.pick(
   chosen = @dialog.choose("Heads to {action}", choices)
   if chosen.is_empty() { fail NothingPicked {} }
   chosen.map(choice => offered[choice])
+}
+
+fn Session.change(edit self, names: [Text], flow: Flow, rate: Rate) {
+  picked = @pick(names, "change", _ => true)
+  _ = @design.adopt(changes.with_figures(@design.plan, picked, flow, rate), picked, edit @dialog)
 }
 
 fn Session.remove(edit self, names: [Text]) {
