@@ -111,6 +111,14 @@ pub fn Garden.with_pins(self, picked: [Text], is_pinned: Bool) -> Garden {
   Garden { ..self, heads }
 }
 
+// Gives the picked heads these figures. They hold on to their zones as pinned heads do.
+pub fn Garden.with_figures(self, picked: [Text], flow: Int, rate: Int) -> Garden? {
+  heads = @heads.map(head => if picked.has(head.name) { Head { ..head, flow, rate } } else { head })
+  var after = try Garden { ..self, heads }.with_pins(picked, true).rearranged()
+  for at, was in @heads { after.heads[at].is_pinned = was.is_pinned }
+  after
+}
+
 // The zones that lose a head that wasn't picked, or send only some of their heads to a free valve.
 pub fn Garden.split_by(self, after: Garden, picked: [Text]) -> List<Int> {
   @zones().filter(zone => {
@@ -123,9 +131,9 @@ pub fn Garden.split_by(self, after: Garden, picked: [Text]) -> List<Int> {
   })
 }
 
-pub fn Head.words(self) -> Text {
-  "{@name} ({decimal(@flow)} gpm, {decimal(@rate)} in/h, {@planting})"
-}
+pub fn Head.figures(self) -> Text { "{decimal(@flow)} gpm, {decimal(@rate)} in/h" }
+
+pub fn Head.words(self) -> Text { "{@name} ({@figures()}, {@planting})" }
 
 fn Garden.depth_of(self, planting: Str) -> Int { @own_depths.get(planting) else @depth }
 

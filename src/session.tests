@@ -15,6 +15,8 @@ type Level = Int where 0 <= it <= 4
 type Position = Int where 0 <= it <= 6
 data Sprinkler { flow: Level, rate: Level, planting: Planting }
 
+fn figures_at(flow: Level, rate: Level) -> (Int, Int) { (125 + 150 * flow, 200 + 10 * rate) }
+
 // A position wraps around the list that's offered.
 type Pick = one(Name) | two(Name, Name) | from_list(Position, Position) | nothing
 type Answer = yes | no | nonsense
@@ -26,6 +28,7 @@ type FileStep = save(Slot?) | open(Slot) | annotate(Slot)
 
 type Step =
   | add(Name, Sprinkler)
+  | change(Pick, flow: Level, rate: Level)
   | remove(Pick)
   | move(Pick, Valve)
   | pin(Pick, Valve)
@@ -139,6 +142,7 @@ fn check_choices(fixed: Garden, after: Garden) {
 fn with_moves(garden: Garden, reply: Reply) -> Garden {
   var after = copy garden
   for line in reply.text.lines() {
+    if line.ends_with(" in/h") { continue }
     for edit head in after.heads {
       if line.starts_with("{head.name}: ") { head.zone = zone_ending(line) }
     }
@@ -158,11 +162,16 @@ fn Run.agrees(self, done: Str = "") -> Bool {
   @answer is :yes
 }
 
-// Checks that the moves were listed, and that a split was asked about, and answers that question.
+// Checks that the new figures and the moves were listed, and that a split was asked about, and
+// answers that question.
 fn Run.conclude(edit self, reply: Reply, after: Garden, picked: [Text]) {
-  var moves = ""
+  var figures = "", moves = ""
   for at, was in @garden.heads {
     now = after.heads[at]
+    if now.figures() != was.figures() {
+      figures.add("{was.name}: {was.figures()} -> {now.figures()}\n")
+    }
+
     if now.zone != was.zone {
       moves.add("{was.name}: {zone_words(was.zone)} -> {zone_words(now.zone)}\n")
     }
@@ -170,11 +179,11 @@ fn Run.conclude(edit self, reply: Reply, after: Garden, picked: [Text]) {
 
   splits = @garden.split_by(after, picked)
   if splits.is_empty() {
-    expect reply == Reply { text: moves }
+    expect reply == Reply { text: figures + moves }
   } else {
     zones =
       "{if splits.size == 1 { "zone" } else { "zones" }} {splits.map(zone => "{zone}").join(", ")}"
-    expect reply == Reply { text: "{moves}Split {zones}? (yes or no)\n" }
+    expect reply == Reply { text: "{figures}{moves}Split {zones}? (yes or no)\n" }
     if not @agrees() { return }
   }
 
@@ -212,7 +221,7 @@ fn Run.set_tolerance(edit self, tolerance: Tolerance) {
 }
 
 fn Run.add(edit self, name: Name, sprinkler: Sprinkler) {
-  (flow, rate) = (125 + 150 * sprinkler.flow, 200 + 10 * sprinkler.rate)
+  (flow, rate) = figures_at(sprinkler.flow, sprinkler.rate)
   planting = sprinkler.planting.name
   is_refused = @garden.heads.any(head => head.name == name.name)
   expect @send("head {name.name} {decimal(flow)} {decimal(rate)} {planting}")
@@ -232,6 +241,13 @@ fn Run.default_depth(edit self, planting: DepthName) {
   expect @send("depth default {planting.name.upper_ascii()}") == Reply { is_refused }
   @garden.own_depths =
     Map.of_pairs(@garden.own_depths.into_list().filter(pair => pair.0 != planting.name))
+}
+
+fn Run.set_figures(edit self, pick: Pick, flow_level: Level, rate_level: Level) {
+  (flow, rate) = figures_at(flow_level, rate_level)
+  line = "change HEADS to {decimal(flow)} {decimal(rate)}"
+  (picked, reply) = @pick(line, "change", pick, @garden.heads) else return
+  @change(reply, @garden.with_figures(picked, flow, rate), picked)
 }
 
 fn Run.remove(edit self, pick: Pick) {
@@ -364,6 +380,7 @@ fn Run.do_step(edit self, step: Step, answer: Answer) {
   @answer = answer
   match step {
     :add(name, sprinkler) => @add(name, sprinkler)
+    :change(pick, flow, rate) => @set_figures(pick, flow, rate)
     :remove(pick) => @remove(pick)
     :move(pick, zone) => @move(pick, zone)
     :pin(pick, zone) => @pin(pick, zone)
@@ -428,6 +445,21 @@ test "a session that begins by mixing a zone does just what the rules say" (
   step: Step = if is_pinned { :pin(:two(:a, :b), 1) } else { :move(:two(:a, :b), 1) }
   mix = Turn { step, answer: :no, prints_plan: true }
   check_session(pair + other_heads[..], [mix] + turns[..])
+}
+
+// Random steps seldom change a head in a zone that's full or has a pin.
+test "a session that often changes heads does just what the rules say" (
+  heads: [Sprinkler; 7],
+  pin: (Name, Valve),
+  rounds: [(Pick, Level, Level, Answer, Turn); 4],
+) with scenarios {
+  var turns: List<Turn> = [Turn { step: :pin(:one(pin.0), pin.1), answer: :no, prints_plan: true }]
+  for (pick, flow, rate, answer, turn) in rounds {
+    turns.push(Turn { step: :change(pick, flow, rate), answer, prints_plan: false })
+    turns.push(turn)
+  }
+
+  check_session(heads, turns)
 }
 
 // Random steps seldom open a file that was saved.
