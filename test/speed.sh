@@ -45,3 +45,20 @@ awk 'BEGIN {
 }' > big.zones
 printf 'open big\nsave\nopen big\nplan\n' | "$PROGRAM" > out
 grep -q '^3,000 of 3,000 heads placed, on 3,000 valves' out
+
+# Every head in that file is changed at once, and keeps its zone and its pin.
+names=$(awk 'BEGIN { for (i = 3000; i >= 1; i--) printf "h%d ", i }')
+printf 'open big\nchange %s to 12 2\nsave\n' "$names" | "$PROGRAM" > out
+test "$(grep -c ': 7.00 gpm, 1.50 in/h -> 12.00 gpm, 2.00 in/h$' out)" = 3000
+test "$(grep -c '^head h[0-9]* 12.00 2.00 ' big.zones)" = 3000
+test "$(grep -c '^zone \([0-9]*\) h\1$' big.zones)" = 3000
+test "$(grep '^pinned' big.zones | wc -w)" -eq 3001
+
+# One change pushes a head out of each of 1,500 zones.
+pairs=$(awk 'BEGIN {
+  for (z = 1; z <= 1500; z++) print "move h" 2 * z - 1, "h" 2 * z, "to", z
+  printf "change"
+  for (z = 1; z <= 1500; z++) printf " h%d", 2 * z
+  print " to 7 1.5\nyes"
+}')
+check 2000 6 1.5 '"lawn"' '^2,500 of 3,000 heads placed, on 2,000 valves' "$pairs"
