@@ -5,8 +5,8 @@ part proofs/changes
 import ./limits { Flow, Limits, Rate }
 import ./placing
 import ./plan {
-  Entry, Head, Misfit, Plan, Zone, fits, has_same_heads, is_in_mixed_zone, keeps_other_pins,
-  keeps_pins, mixes_nothing, total_flow,
+  Entry, Head, Misfit, Plan, Zone, fits, has_same_heads, is_in_mixed_zone, keeps_other_heads,
+  keeps_other_pins, keeps_pins, mixes_nothing, total_flow,
 }
 
 pub type Refusal =
@@ -32,7 +32,7 @@ pub spec fn ahead_of(index: Int, before: Plan, after: Plan, picked: [Size]) -> [
 // Whether each head that wasn't picked is where it was, unless it no longer fits there with the
 // heads that come ahead of it. It then has another zone, or a reason why not.
 pub spec fn moves_only_misfits(before: Plan, after: Plan, picked: [Size]) -> Bool {
-  has_same_heads(before, after) and every i, was in before.entries {
+  keeps_other_heads(before, after, picked) and every i, was in before.entries {
     if not picked.has(i) and after.entries[i].zone != was.zone {
       was.zone is some(zone)
         and not fits(after.limits, ahead_of(i, before, after, picked), zone, was.head)
@@ -43,7 +43,7 @@ pub spec fn moves_only_misfits(before: Plan, after: Plan, picked: [Size]) -> Boo
 
 // Whether each head in a mixed zone was there already, or was picked.
 pub spec fn mixes_only_picked(before: Plan, after: Plan, picked: [Size]) -> Bool {
-  has_same_heads(before, after) and every i, now in after.entries {
+  keeps_other_heads(before, after, picked) and every i, now in after.entries {
     if is_in_mixed_zone(after, now) { before.entries[i].zone == now.zone or picked.has(i) }
   }
 }
@@ -55,6 +55,9 @@ fn restore(before: Plan, edit after: Plan, picked: [Size]) {
   proved require is_cleared(before, after, picked)
   claim placing.only_places(old after, after)
   claim moves_only_misfits(before, after, picked) and mixes_only_picked(before, after, picked)
+  claim every i, was in before.entries {
+    if was.zone is none { after.entries[i] == (old after).entries[i] }
+  }
 
   var displaced = List<Size>()
   for index, was in before.entries {
@@ -140,7 +143,7 @@ pub fn with_limits(plan: Plan, limits: Limits) -> Plan {
   }
 
   restore(plan, edit after, [])
-  proof met_limits_move_nothing(plan, after)
+  proof met_limits_move_nothing(plan, after, [])
   after
 }
 
@@ -161,6 +164,7 @@ pub spec fn is_alternative(plan: Plan, other: Plan, let_off: [Size]) -> Bool {
 // Whether the picked heads are in the zone, and have disturbed no more than they had to.
 pub spec fn is_move(before: Plan, after: Plan, picked: [Size], zone: Zone) -> Bool {
   after.limits == before.limits
+    and has_same_heads(before, after)
     and are_in(after, picked, zone)
     and moves_only_misfits(before, after, picked)
     and mixes_only_picked(before, after, picked)
@@ -295,6 +299,24 @@ pub fn split(plan: Plan, picked: [Size], zone: Zone) -> Plan {
   move(plan, picked, valve)
 }
 
+pub spec fn changed(entry: Entry, flow: Flow, rate: Rate) -> Entry {
+  Entry { ..entry, head: Head { ..entry.head, flow, rate } }
+}
+
+// Whether `other` has the same limits and the new figures, with each picked or pinned head in the
+// zone that it had.
+spec fn allows_figures(plan: Plan, other: Plan, picked: [Size], flow: Flow, rate: Rate) -> Bool {
+  other.limits == plan.limits
+    and other.entries.size == plan.entries.size
+    and every i, was in plan.entries {
+      if picked.has(i) {
+        other.entries[i] == changed(was, flow, rate)
+      } else if was.is_pinned {
+        other.entries[i] == was
+      }
+    }
+}
+
 // Whether the picked heads have this flow and rate and are otherwise as they were, and have
 // disturbed no more than they had to.
 pub spec fn has_new_figures(
@@ -307,10 +329,9 @@ pub spec fn has_new_figures(
   after.limits == before.limits
     and keeps_other_pins(before, after, picked)
     and moves_only_misfits(before, after, picked)
+    and mixes_only_picked(before, after, picked)
     and every i, was in before.entries {
-      if picked.has(i) {
-        after.entries[i] == Entry { ..was, head: Head { ..was.head, flow, rate } }
-      }
+      if picked.has(i) { after.entries[i] == changed(was, flow, rate) }
     }
 }
 
@@ -318,10 +339,39 @@ pub spec fn has_new_figures(
 // unpinned heads that they no longer fit with.
 pub fn with_figures(plan: Plan, picked: [Size], flow: Flow, rate: Rate) -> Plan {
   require every index in picked { index < plan.entries.size }
+  claim if succeeds { has_new_figures(plan, result, picked, flow, rate) }
+
+  // It's refused only if no plan could have those figures, and keep the picked and pinned heads'
+  // zones.
+  claim every other: Plan {
+    if allows_figures(plan, other, picked, flow, rate) { succeeds }
+  }
+
+  // Figures that fit where the heads are change nothing else.
+  claim every other: Plan {
+    if allows_figures(plan, other, picked, flow, rate)
+        and placing.leaves_others(plan, other, picked) {
+      succeeds and result.entries == other.entries
+    }
+  }
 
   zones = Set.of(picked.filter_map(index => plan.entries[index].zone))
   var after = copy plan
   for index, entry in plan.entries {
+    invariant after.limits == plan.limits and after.entries.size == plan.entries.size
+    invariant every i, was in plan.entries {
+      after.entries[i]
+        == if i >= index {
+          was
+        } else if picked.has(i) {
+          Entry { head: changed(was, flow, rate).head }
+        } else if not was.is_pinned and was.zone is some(zone) and zones.has(zone) {
+          Entry { head: was.head }
+        } else {
+          was
+        }
+    }
+
     if picked.has(index) {
       after.set_pinned(index, false)
       after.lift(index)
@@ -331,9 +381,17 @@ pub fn with_figures(plan: Plan, picked: [Size], flow: Flow, rate: Rate) -> Plan 
     }
   }
 
+  spec lifted = after
   for index, entry in plan.entries {
+    invariant after.limits == plan.limits and after.entries.size == plan.entries.size
+    invariant every i, was in plan.entries {
+      after.entries[i]
+        == if i < index and picked.has(i) { changed(was, flow, rate) } else { lifted.entries[i] }
+    }
+
     if picked.has(index) and entry.zone is some(zone) {
       if after.put(index, zone) is some(misfit) {
+        proof no_plan_has(after, index, zone)
         fail Refusal.does_not_fit(entry.head.name, zone, misfit)
       }
 
@@ -342,5 +400,6 @@ pub fn with_figures(plan: Plan, picked: [Size], flow: Flow, rate: Rate) -> Plan 
   }
 
   restore(plan, edit after, picked)
+  proof met_limits_move_nothing(plan, after, picked)
   after
 }

@@ -76,9 +76,18 @@ pub spec fn keeps_pins(before: Plan, after: Plan) -> Bool {
   }
 }
 
-// Whether that's so of every head but the picked ones.
+// Whether no head was lost, added or altered, apart from the flows and rates of the picked ones.
+pub spec fn keeps_other_heads(before: Plan, after: Plan, picked: [Size]) -> Bool {
+  after.entries.size == before.entries.size and every i, was in before.entries {
+    now = after.entries[i].head
+    now
+      == if picked.has(i) { Head { ..was.head, flow: now.flow, rate: now.rate } } else { was.head }
+  }
+}
+
+// Whether, besides that, every head but the picked ones keeps its pin and gets no new one.
 pub spec fn keeps_other_pins(before: Plan, after: Plan, picked: [Size]) -> Bool {
-  has_same_heads(before, after) and every i, was in before.entries {
+  keeps_other_heads(before, after, picked) and every i, was in before.entries {
     picked.has(i)
       or if was.is_pinned { after.entries[i] == was } else { not after.entries[i].is_pinned }
   }

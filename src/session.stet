@@ -36,17 +36,29 @@ spec fn was_picked(index: Int) -> Bool {
   any Session.pick returned picked { picked.has(index) }
 }
 
-// No head is lost or altered, unless it was picked for removal.
+// Whether a head was picked for `change`, and differs only in having the figures that were given.
+spec fn took_figures(command: Command, before: Plan, after: Plan, index: Int) -> Bool {
+  command is :change(_, flow, rate)
+    and was_picked(index)
+    and before.entries.get(index) is some(was)
+    and after.entries.get(index) == changes.changed(was, flow, rate)
+}
+
+// No head is lost or altered, unless it was picked for removal or has just taken new figures.
 spec fn loses_no_head(command: Command, before: Plan, after: Plan) -> Bool {
   every i, was in before.entries {
-    (any now in after.entries { now.head == was.head }) or (command is :remove(_) and was_picked(i))
+    (any now in after.entries { now.head == was.head })
+      or (command is :remove(_) and was_picked(i))
+      or took_figures(command, before, after, i)
   }
 }
 
 // A pinned head stays pinned to its zone, unless it was picked to be unpinned, pinned or removed.
 spec fn holds_pins(command: Command, before: Plan, after: Plan) -> Bool {
   every i, was in before.entries {
-    if was.is_pinned and not after.entries.has(was) {
+    if was.is_pinned
+        and not after.entries.has(was)
+        and not took_figures(command, before, after, i) {
       command is :unpin(_) | :pin(_, _) | :remove(_) and was_picked(i)
     }
   }
@@ -58,6 +70,7 @@ spec fn mixes_only_by_hand(command: Command, before: Plan, after: Plan) -> Bool 
   every i, now in after.entries {
     if is_in_mixed_zone(after, now) {
       (any was in before.entries { was.head == now.head and was.zone == now.zone })
+        or took_figures(command, before, after, i)
         or match command {
           :move(_, zone) | :pin(_, zone) => was_picked(i) and now.zone == zone
           :split(_, _) => was_picked(i) and every was in before.entries { was.zone != now.zone }

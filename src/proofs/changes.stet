@@ -3,14 +3,12 @@ part of changes
 
 // Whether heads have been lifted out of some zones, which now hold only pinned and picked heads.
 spec fn is_cleared(before: Plan, after: Plan, picked: [Size]) -> Bool {
-  has_same_heads(before, after) and every i, was in before.entries {
+  keeps_other_heads(before, after, picked) and every i, was in before.entries {
     if after.entries[i].zone is not none {
       picked.has(i) or after.entries[i].zone == was.zone
-    } else {
+    } else if was.zone is not none {
       not picked.has(i) and every j, other in after.entries {
-        if was.zone is not none and other.zone == was.zone {
-          picked.has(j) or before.entries[j].is_pinned
-        }
+        if other.zone == was.zone { picked.has(j) or before.entries[j].is_pinned }
       }
     }
   }
@@ -138,16 +136,21 @@ proof fn no_plan_has(plan: Plan, index: Size, zone: Zone) {
   }
 }
 
-proof fn met_limits_move_nothing(before: Plan, after: Plan) {
-  require keeps_pins(before, after) and moves_only_misfits(before, after, [])
+// If some plan has the picked heads as they are now and the rest as they were, no head was moved.
+proof fn met_limits_move_nothing(before: Plan, after: Plan, picked: [Size]) {
+  require keeps_other_pins(before, after, picked) and moves_only_misfits(before, after, picked)
   claim every other: Plan {
-    if other.limits == after.limits and other.entries == before.entries {
-      after.entries == before.entries
+    if other.limits == after.limits
+        and placing.leaves_others(before, other, picked)
+        and (every i, now in after.entries {
+          if picked.has(i) { other.entries[i] == now }
+        }) {
+      after.entries == other.entries
     }
   } by {
-    prove every i, was in before.entries { after.entries[i] == was } by {
-      if was.zone is some(zone) and not was.is_pinned {
-        fits_with_fewer(other, ahead_of(i, before, after, []), i, zone)
+    prove every i, was in before.entries { after.entries[i] == other.entries[i] } by {
+      if was.zone is some(zone) and not was.is_pinned and not picked.has(i) {
+        fits_with_fewer(other, ahead_of(i, before, after, picked), i, zone)
       }
     }
   }
