@@ -50,3 +50,74 @@ Each of these is as README.md or NOTES.md allows, but could hurt a user. The wor
 
 Also, when `open` or `save` refuses a symbolic link, the file library prints advice of its own before
 the error. For `open` that's about package.stet and `Path.any_links`, which a designer can't use.
+
+## 2027-01-07, second review, at efa0f5b
+
+**One bug was found.**
+
+### Bug: a paste loses commands that come after a question and its answer
+
+**Input.** Make this text, which has 202 heads and answers its one question on the next line:
+
+    { printf 'supply 10\nvalves 200\nhead a 4 1 lawn\nhead b 4 1 lawn\nplan\nsplit 1 b\nyes\n'
+      seq -f 'head front%g 1.85 1.6 lawn' 200
+      printf 'plan\nsave g\n'; } > paste.txt
+
+Start the program in tmux, in a folder without g.zones, and paste the text with
+`tmux load-buffer paste.txt; tmux paste-buffer -p`.
+
+**The right answer** is `202 of 202 heads placed`, and 202 heads in g.zones, as when the text is piped
+in. README.md says that commands may be pasted, if the heads are named and each question is followed
+by its answer. SPEC.md says that every head is in a zone or is listed with a reason.
+
+**What it did**, in 20 runs of 20:
+
+    error: the line has a control character
+    200 of 200 heads placed, on 42 valves.
+    Saved g.zones.
+
+front150 and front151, some 150 lines after the `yes`, are in neither the plan nor the file. The text
+has no control character, and the error names no line, so the designer can't tell what's missing.
+- The same paste was right in 20 runs of 20 without the `split` and the `yes`, with `TERM=dumb`, or
+  with 140 front heads (under 4 KB). With 160 it failed every time, and once lost 78 heads.
+- It depends on timing, and some other pastes of over 4 KB came through whole.
+- A short paste fails too, if it reaches the terminal in pieces. On a pseudo-terminal with `TERM=xterm`,
+  send the lines up to `split 1 b`, each ending in CR as Enter does. Once the question shows, send
+  `yes\rhead c 1 1 lawn\rhead d 1 1 lawn\rsave g\r` in one write. The split is made, but neither head
+  is added and nothing is saved. There's no error until the next command is typed, and that one is
+  refused too. This happened in 3 runs of 3.
+
+This isn't gap 7 above, where a question has no answer after it.
+
+### What else was tried
+
+All of it was with the built program, and none of it showed a bug.
+- At a terminal: Ctrl-Z and `fg` at the prompt, in a menu and at a question. `bg`, a resized window,
+  Ctrl-S, Ctrl-D in mid-line, a question taller than the screen, and nearly ten minutes of waiting.
+- Files and folders that may not be read or written, with root's file privileges dropped. A file size
+  limit, a hard link, 24 odd names, and a current folder that's linked, renamed or removed.
+- Two sessions saving one file at once, 300 times. Each time one saved and the other was refused.
+- Closed streams, a full output device, and a reader that stalls for over six minutes.
+- 5,000 sessions of 7 to 12 heads with up to 3 pins, given the fewest valves that an exhaustive search
+  needs. `plan` placed every head. So did `regroup` after planning a head at a time, and it gained
+  just what its hint said.
+- 3,000 heads in one zone, of 150 plantings, or with the tolerance widened and narrowed, and a `plan`
+  after each of 200 heads (5 seconds at most).
+
+### For the owner to decide
+
+These are in addition to the seven above. The worst is first.
+
+1. **A very long line at a terminal can remove the wrong head, without a word.** With heads h1 to
+   h2000, paste one line that's `remove` and the names h1001 to h1700. Only its first 4,095 bytes
+   arrive, and they end in `h1`. So h1 is removed, and h1682 to h1700 stay. The limit is the terminal's,
+   and it takes hundreds of names to reach it. Should a typed line of that length be refused?
+2. **After a refused `open`, a script goes on to edit and save the previous design.** Pipe in
+   `open front`, `open bak` (for `back`), `remove a` and `save`. It reports line 2 and exits with 1,
+   but a has gone from front.zones. Should a script stop there?
+3. **`save` erases a file's comments without asking.** Add `# Keep the gate head off at night` to a
+   file, and then `open` it and `save`. The note is gone, as is any head that was commented out.
+   README.md does say so. Should it ask, or keep them?
+4. **A mixed zone's plan doesn't show that it overwaters.** Give `depth 0.1 cactus`, `depth 1 lawn` and
+   a head of `1 1` for each, and `move` the cactus into the lawn's zone. There's no warning, and the
+   plan says `run 60 min` and `cactus (0.10 in)`, though the cactus gets 1.00 in. Should it say so?
