@@ -1,11 +1,7 @@
 # Notes
 
 ## Open questions about the spec
-- What should `change` do if the new figures would take a zone over the supply or the tolerance? The
-  ticket says that a changed head keeps its zone, and rules 2 and 3 still have to hold. For now it acts
-  as `move` does. The picked heads stay, and the unpinned heads that they no longer fit with are pushed
-  out, after a yes to the split. If the picked heads wouldn't fit even with just the pinned ones, the
-  line is refused. Would you rather it were always refused, or that the changed head left?
+None.
 
 ## Rules that must always hold
 1. Every head that I entered is in exactly one zone, or is listed with the one reason that's true of it.
@@ -40,6 +36,8 @@
 - Flows, rates and depths are above 0. A number that isn't whole hundredths is refused, not rounded.
 - A head's name is one word, and a planting is the rest of its line. Neither depends on case, and
   plantings are printed as they were typed, in lower case. Two heads can't share a name.
+- If new figures would take a zone over the supply or the tolerance, `change` acts as `move` does. It's
+  refused only if the picked heads wouldn't fit even with just the pinned ones.
 - `change` prints its lines in the order that the heads were entered, and none for a head that has
   those figures already. If it would split a zone, they come before the moves and the question.
 - A head that's picked for `change` keeps its zone and its pin even if its figures stay the same. One
