@@ -414,3 +414,28 @@ test "a file that's edited while open asks isn't replaced without a yes" with sc
     expect send(process, "yes\nsave") == "Opened one.zones.\nReplace one.zones? (yes or no)\n"
   })
 }
+
+const front_file = "supply 10\nvalves 3\nhead a 4 1 lawn\nhead b 4 1 lawn\nzone 1 a b\nend\n"
+
+const front_plan = """
+  Supply 10.00 gpm, 3 valves, rates within 10%.
+  Zone 1: 8.00 gpm, 1.00 to 1.00 in/h, run 30 min
+    lawn (0.50 in): a, b
+  2 of 2 heads placed, on 1 valve.
+
+  """
+
+test "a file with a comment after a planting is refused at that line" with scenarios {
+  noted = "# The gate bed\nsupply 10\nvalves 3\ndepth 1 roses\nhead b 1 1 roses # by the gate\n"
+  reason = "a comment needs its own line; a # in a planting has to be followed by a digit"
+  with_tool(() => {
+    write_file("front.zones", front_file)
+    write_file("noted.zones", noted + "zone 1 b\nend\n")
+    write_file("deep.zones", "supply 10\nvalves 3\ndepth 1 roses #deep\nend\n")
+    expect run("open front\nopen noted\nopen deep\nplan\n") == CommandResult {
+      exit_code: 1,
+      stdout: "Opened front.zones.\n{front_plan}",
+      stderr: "line 2: noted.zones line 5: {reason}\nline 3: deep.zones line 3: {reason}\n",
+    }
+  })
+}
