@@ -88,3 +88,26 @@ test "a design's name is one word, which keeps its case and gets its ending once
   expect message_for("save a b") == "expected save [NAME]"
   expect message_for("save ../a") == "a design's name can't have a /, as ../a does"
 }
+
+type Piece = hash | digit | space | tab | letter | accented
+
+table Piece.text(self) -> Str {
+  :hash     => "#"
+  :digit    => "7"
+  :space    => " "
+  :tab      => "\t"
+  :letter   => "x"
+  :accented => "é"
+}
+
+test "a planting is refused just when part of it could be a comment" (pieces: List<Piece>) {
+  start = each("head a 1 1", "depth 1", "depth default")
+  for size in 0..=pieces.size {
+    typed = pieces[..size].map(piece => piece.text()).join("")
+    has_comment = typed.count("#") > typed.count("#7")
+    for planting in ["{typed} bed", "bed{typed}"] {
+      expected = if has_comment { "a comment needs its own line" } else { "accepted" }
+      expect message_for("{start} {planting}").starts_with(expected)
+    }
+  }
+}
