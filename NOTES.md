@@ -69,6 +69,7 @@ None.
 - A designer who types at a terminal is asked there, even if the output goes to a file.
 - Between commands, blank lines and lines that begin with # are skipped. A # later in a line doesn't
   begin a comment.
+- The digit after a planting's # is one of 0 to 9. The rule covers `depth default` too.
 - `.zones` is added to a NAME unless it ends in just those letters, in lower case.
 - A saved `zone` or `pinned` line lists its heads in the order of the `head` lines.
 - The order of the heads and of the depths is part of the design, so a new order is an unsaved change.

@@ -92,10 +92,22 @@ fn parse_tolerance(text: Str) -> Tolerance? {
   :inches_per_hour(parse_spread(number.trim()))
 }
 
-// "Back  Lawn" and "back lawn" are the same planting.
-fn parse_planting(words: [Str]) -> Text { unicode.name_key(words.join(" ")) }
+// A # begins a comment, unless it numbers something, as in "bed #2".
+fn has_comment(text: Str) -> Bool {
+  text.split('#').list()[1..].any(after => not (after.get(0) is some(byte) and byte.is_digit()))
+}
 
-fn parse_planting_name(words: [Str]) -> Text { unicode.lower(words.join(" ")) }
+// Returns a planting's key, and its name for printing. "Back  Lawn" and "back lawn" have one key.
+fn parse_planting(words: [Str]) -> (Text, Text) {
+  text = words.join(" ")
+  if has_comment(text) {
+    fail Mistake {
+      message: "a comment needs its own line; a # in a planting has to be followed by a digit",
+    }
+  }
+
+  (unicode.name_key(text), unicode.lower(text))
+}
 
 pub fn parse_names(words: [Str]) -> List<Text> { words.map(word => "{word}") }
 
@@ -116,7 +128,7 @@ fn parse_destination(words: [Str]) -> (List<Text>, Zone)? {
 fn parse_depth(words: [Str]) -> Command? {
   first = try words.first()
   rest = words[1..]
-  (planting, planting_name) = (parse_planting(rest), parse_planting_name(rest))
+  (planting, planting_name) = parse_planting(rest)
   if first.lower_ascii() == "default" {
     if rest.is_empty() { fail Mistake { message: "expected {default_depth_usage}" } }
     return :clear_own_depth(planting, planting_name)
@@ -151,13 +163,8 @@ fn parse_operands(verb: Verb, words: [Str]) -> Command? {
     :head => {
       [name, gpm, inches_per_hour, _, ..] = words else return none
       (flow, rate) = parse_figures(gpm, inches_per_hour)
-      :add_head(Head {
-        name,
-        flow,
-        rate,
-        planting: parse_planting(words[3..]),
-        planting_name: parse_planting_name(words[3..]),
-      })
+      (planting, planting_name) = parse_planting(words[3..])
+      :add_head(Head { name, flow, rate, planting, planting_name })
     }
     :change => {
       [.., gpm, inches_per_hour] = words else return none

@@ -119,7 +119,7 @@ test "what's written reads back as the same design, whatever its names and numbe
 ) {
   var draft = Draft { design: Design.new(), depths: Depths { standard } }, plan = Plan(limits)
   for (sample, is_pinned) in samples {
-    (name, planting) = (word_of(sample.name), word_of(sample.planting))
+    (name, planting) = (word_of(sample.name), word_of(sample.planting).replace("#", "#1"))
     if sample.depth is some(depth) { draft.add_line(0, "depth {depth} {planting}") }
     if draft.design.find(name) is not none { continue }
 
