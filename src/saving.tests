@@ -439,3 +439,77 @@ test "a file with a comment after a planting is refused at that line" with scena
     }
   })
 }
+
+const front_without_a = """
+  Supply 10.00 gpm, 3 valves, rates within 10%.
+  Zone 1: 4.00 gpm, 1.00 to 1.00 in/h, run 30 min
+    lawn (0.50 in): b
+  1 of 1 head placed, on 1 valve.
+
+  """
+
+const needs_name = "an earlier line was refused, so this may be the wrong design or file; "
+  + "give a name: save NAME"
+
+test "after a refused open, a script's save leaves the last file alone" with scenarios {
+  with_tool(() => {
+    write_file("front.zones", front_file)
+    expect run("open front\nopen bak\nremove a\nsave\nplan\n") == CommandResult {
+      exit_code: 1,
+      stdout: "Opened front.zones.\n{front_without_a}",
+      stderr: "line 2: can't open bak.zones: no such file or folder\nline 4: {needs_name}\n",
+    }
+
+    expect read_file("front.zones") == front_file
+  })
+}
+
+test "after a refused line, a script can save by name, but never again without one" with scenarios {
+  lines = "open front\nopne back\nremove a\nsave\nsave draft\nsave\nopen front\nsave\nplan\n"
+  with_tool(() => {
+    write_file("front.zones", front_file)
+    outcome = run(lines + "open draft\nplan\n")
+    expect outcome.exit_code == 1
+    expect outcome.stdout
+      == "Opened front.zones.\nSaved draft.zones.\nOpened front.zones.\n"
+        + "{front_plan}Opened draft.zones.\n{front_without_a}"
+    expect outcome.stderr.ends_with([4, 6, 8].map(line => "line {line}: {needs_name}\n").join(""))
+  })
+}
+
+test "a no isn't a refusal, so a script can still save without a name" with scenarios {
+  lines = "open front\nplan\nsplit 1 b\nno\nsave\nsplit 1 b\nyes\nhead c 1 1 roses\nmove c to 3\n"
+  printed = """
+    b: zone 1 -> zone 2
+    Split zone 1? (yes or no)
+    Nothing was changed.
+    Saved front.zones.
+    b: zone 1 -> zone 2
+    Split zone 1? (yes or no)
+    c: no zone -> zone 3
+    Saved front.zones.
+    Opened front.zones.
+    Supply 10.00 gpm, 3 valves, rates within 10%.
+    Zone 1: 4.00 gpm, 1.00 to 1.00 in/h, run 30 min
+      lawn (0.50 in): a
+    Zone 2: 4.00 gpm, 1.00 to 1.00 in/h, run 30 min
+      lawn (0.50 in): b
+    Zone 3: 1.00 gpm, 1.00 to 1.00 in/h, run 30 min
+      roses (0.50 in): c
+    3 of 3 heads placed, on 3 valves.
+
+    """
+  with_tool(() => {
+    write_file("front.zones", front_file)
+    expect run(lines + "save\nopen front\nplan\n")
+      == CommandResult { stdout: "Opened front.zones.\n{front_plan}{printed}" }
+  })
+}
+
+test "a designer who types can save without a name after a refused line" with scenarios {
+  with_tool(() => {
+    write_file("front.zones", front_file)
+    process = start_command("", has_terminal: true)
+    expect send(process, "open front\nopen bak\nremove a\nsave").contains("Saved front.zones.")
+  })
+}
