@@ -4,6 +4,7 @@ must be proved
 import cli
 import io
 import ./commands { Mistake }
+import ./saving { Archive }
 import ./session { Session }
 
 // Groups sprinkler heads into valve zones. It reads one command on each line of standard input,
@@ -14,6 +15,11 @@ Options is cli.Cli
 
 // Returns 1 if a line from a file or a pipe was refused. At a terminal, the designer has seen it.
 fn converse() -> u8 {
+  // Once a script has gone wrong, it writes only to a file that it names.
+  claim before Archive.save(_, name, _, _, dialog) {
+    name is not none or dialog.is_typed or Session.step never failed
+  }
+
   var session = Session.new(), exit_code: u8 = 0
   if session.dialog.is_typed {
     io.print_error("Irrigation zone planner. Type help for commands.")

@@ -341,8 +341,10 @@ fn Run.goes_ahead(self, reply: Reply, should_ask: Bool, question: Str, done: Str
 }
 
 fn Run.save(edit self, given: Slot?) {
+  // Each earlier line was refused just when the model said, and only a refusal writes there.
+  implied = if @process.stderr().is_empty() { @last?.slot } else { none }
   reply = @send("save {given?.name else ""}")
-  slot = given else @last?.slot else {
+  slot = given else implied else {
     expect reply == refused
     return
   }
