@@ -4,6 +4,7 @@ must be proved
 import cli
 import io
 import ./commands { Mistake }
+import ./dialog { Dialog }
 import ./saving { Archive }
 import ./session { Session }
 
@@ -14,34 +15,38 @@ data Options {}
 Options is cli.Cli
 
 // Returns 1 if a line from a file or a pipe was refused. At a terminal, the designer has seen it.
-fn converse() -> u8 {
+fn converse(dialog: Dialog) -> u8 {
   // Once a script has gone wrong, it writes only to a file that it names.
-  claim before Archive.save(_, name, _, _, dialog) {
+  claim before Archive.save(_, name, _, _, _) {
     name is not none or dialog.is_typed or Session.step never failed
   }
 
-  var session = Session.new(), exit_code: u8 = 0
-  if session.dialog.is_typed {
+  var session = Session.new(dialog)
+  if dialog.is_typed {
     io.print_error("Irrigation zone planner. Type help for commands.")
   }
 
   loop {
+    invariant dialog.is_typed or session.has_gone_wrong or Session.step never failed
+
     goes_on = session.step() catch Mistake(mistake) {
-      if session.dialog.is_typed {
+      if dialog.is_typed {
         io.print_error("error: {mistake.message}")
       } else {
         io.print_error("line {session.dialog.line_number}: {mistake.message}")
-        exit_code = 1
+        session.has_gone_wrong = true
       }
 
       true
     }
 
-    if not goes_on { return exit_code }
+    if not goes_on {
+      return if session.has_gone_wrong { 1 } else { 0 }
+    }
   }
 }
 
 fn main() -> u8 {
   _ = cli.read<Options>("zones") catch e { return cli.report(e) }
-  converse() catch e { io.report(2, "zones: {e}") }
+  converse(Dialog.new()) catch e { io.report(2, "zones: {e}") }
 }

@@ -89,8 +89,7 @@ test "only the file that was last saved is replaced without a yes" with scenario
     expect run("save a\nno\nsave a\nmaybe\nsave") == CommandResult {
       exit_code: 1,
       stdout: "{question}Nothing was changed.\n{question}",
-      stderr: "line 4: expected yes or no, so nothing was changed\n"
-        + "line 5: nothing has been saved or opened yet, so give a name: save NAME\n",
+      stderr: "line 4: expected yes or no, so nothing was changed\n" + "line 5: {needs_name}\n",
     }
 
     expect read_file("a.zones") == "notes"
@@ -127,11 +126,11 @@ test "a save that fails is refused, and changes neither the file nor which is la
     write_file("folder.zones/x", "")
     _ = send(process, "save a\nsupply 1\nsave folder")
     main_host().edit_disk(disk => { disk.free_bytes = 0 })
-    expect send(process, "save\nsave b") == ""
+    expect send(process, "save a\nsave b") == ""
     expect read_file("a.zones") == blank_file and read_file("b.zones") is none
 
     main_host().edit_disk(disk => { disk.free_bytes = 1_000_000 })
-    expect send(process, "save") == "Saved a.zones.\n"
+    expect send(process, "save a") == "Saved a.zones.\n"
     process.close_input()
     expect process.wait_for_exit(1s) == 1
     expect process.stderr().lines() == [
@@ -194,8 +193,17 @@ test "an opened design is planned and edited as it was, and save alone goes back
     expect run("open smith\nplan\nmove r1 to 2\nsupply 5\nyes\nsave\nopen smith.zones\nplan\n")
       == CommandResult {
         exit_code: 1,
+        stdout: "Opened smith.zones.\n{smith_plan}f2: zone 1 -> zone 2\nSplit zone 1? (yes or no)\n"
+          + discard,
+        stderr: "line 3: r1 is pinned; unpin it first\nline 6: {needs_name}\n"
+          + "line 8: expected yes or no, so nothing was changed\n",
+      }
+
+    expect run("open smith\nplan\nsupply 5\nyes\nsave\nopen smith.zones\nmove r1 to 2\nplan\n")
+      == CommandResult {
+        exit_code: 1,
         stdout: "Opened smith.zones.\n{smith_plan}{printed}",
-        stderr: "line 3: r1 is pinned; unpin it first\n",
+        stderr: "line 7: r1 is pinned; unpin it first\n",
       }
   })
 }
@@ -318,8 +326,9 @@ test "a damaged or missing file is refused, and doesn't become the last one" wit
     for (name, contents) in files { write_file("{name}.zones", contents) }
 
     opens = files.map(file => "open {file.0}\n").join("")
-    outcome = run("{mine_lines}{opens}open missing\nsave\nplan\n")
-    expect outcome.exit_code == 1 and outcome.stdout == mine_move + mine_plan
+    outcome = run("{mine_lines}{opens}open missing\nsave\nplan\nsave script\nno\n")
+    declined = "Replace script.zones? (yes or no)\nNothing was changed.\n"
+    expect outcome.exit_code == 1 and outcome.stdout == mine_move + mine_plan + declined
     expect outcome.stderr.lines() == [
       "line 5: cut.zones: there's no end line",
       "line 6: empty.zones: there's no end line",
@@ -332,7 +341,7 @@ test "a damaged or missing file is refused, and doesn't become the last one" wit
       "line 13: name.zones line 4: there's already a head named A",
       "line 14: script.zones line 4: a design can't have a plan line",
       "line 15: can't open missing.zones: no such file or folder",
-      "line 16: nothing has been saved or opened yet, so give a name: save NAME",
+      "line 16: {needs_name}",
     ]
   })
 }

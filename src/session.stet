@@ -13,12 +13,20 @@ import ./saving { Archive, is_saved }
 import ./splits { splits_nothing }
 import ./watering { Depth, Depths, OwnDepth }
 
-pub type Session { design: Design, depths: Depths, archive: Archive, pub dialog: Dialog }
+// `has_gone_wrong` is whether a line from a file or a pipe has been refused. A designer who types
+// sees each refusal, but a script goes on as if the line had worked.
+pub type Session {
+  design: Design,
+  depths: Depths,
+  archive: Archive,
+  pub dialog: Dialog,
+  pub has_gone_wrong: Bool = false,
+}
 
 type NothingPicked {}
 
-pub fn Session.new() -> Session {
-  Session { design: Design.new(), depths: Depths {}, archive: Archive.new(), dialog: Dialog.new() }
+pub fn Session.new(dialog: Dialog) -> Session {
+  Session { design: Design.new(), depths: Depths {}, archive: Archive.new(), dialog }
 }
 
 spec fn is_unchanged(before: Session, after: Session) -> Bool {
@@ -121,6 +129,7 @@ pub fn Session.step(edit self) -> Bool {
   // A designer who types doesn't lose unsaved changes by stopping, unless they say yes.
   claim if succeeds and not result and @dialog.is_typed { is_saved_or_given_up(self) }
   claim never uses files except [files.read, Archive.save]
+  claim before Archive.save(_, name, _, _, _) { name is not none or not old @has_gone_wrong }
 
   line = @dialog.read_line() else return not @may_stop()
   command = commands.parse(line) else return true
@@ -241,6 +250,7 @@ fn Session.run(edit self, command: Command) {
     command == :save(name) and plan == old @design.plan and identical(depths, old @depths)
   }
 
+  claim before Archive.save(_, name, _, _, _) { name is not none or not old @has_gone_wrong }
   claim before Archive.open(_, name, _, _, _) { command is :open(given) and given == name }
 
   // The heads that count as picked are those that the designer gave for this command.
@@ -265,11 +275,22 @@ fn Session.run(edit self, command: Command) {
     :pin(names, zone) => @pin(names, zone)
     :unpin(names) => @unpin(names)
     :split(names, zone) => @split(names, zone)
-    :save(name) => @archive.save(name, @design.plan, @depths, edit @dialog)
+    :save(name) => @save(name)
     :open(name) => @archive.open(name, edit @design, edit @depths, edit @dialog)
     :help => Console.print(commands.help())
     :quit => {}
   }
+}
+
+fn Session.save(edit self, name: Text?) {
+  if name is none and @has_gone_wrong {
+    fail Mistake {
+      message: "an earlier line was refused, so this may be the wrong design or file; "
+        + "give a name: save NAME",
+    }
+  }
+
+  @archive.save(name, @design.plan, @depths, edit @dialog)
 }
 
 fn Session.set_limits(edit self, limits: Limits) {
