@@ -1,5 +1,5 @@
 #!/usr/bin/env python3
-# Tests Ctrl-D and a hang-up with the built program, $PROGRAM, on a real terminal.
+# Tests Ctrl-C, Ctrl-D and a hang-up with the built program, $PROGRAM, on a real terminal.
 import fcntl
 import os
 import pty
@@ -8,6 +8,7 @@ import signal
 import subprocess
 import termios
 
+CTRL_C = "\x03"
 CTRL_D = "\x04"
 QUESTION = "Discard unsaved changes?"
 PATIENCE = 30  # seconds
@@ -27,6 +28,8 @@ class Session:
             [os.environ["PROGRAM"]], stdin=device, stdout=device, stderr=device,
             env={"TERM": term}, preexec_fn=take_terminal)
         os.close(device)
+        os.set_blocking(self.keyboard, False)
+        self.shown = b""
         self.press("", "> ")
         self.press("supply 1\r", "> ")
 
@@ -38,13 +41,22 @@ class Session:
 
     def press(self, keys, *expected):
         """Types the keys, and waits for the terminal to show each text in turn."""
-        os.write(self.keyboard, keys.encode())
-        shown = b""
+        unsent, start = keys.encode(), len(self.shown)
+        while unsent:
+            unsent = self.exchange(unsent)
         for text in expected:
-            while text.encode() not in shown:
-                assert select.select([self.keyboard], [], [], PATIENCE)[0], (text, shown)
-                shown += os.read(self.keyboard, 4096)
-            shown = shown.split(text.encode(), 1)[1]
+            while text.encode() not in self.shown[start:]:
+                self.exchange(b"")
+            start = self.shown.index(text.encode(), start) + len(text.encode())
+
+    def exchange(self, unsent):
+        """Reads what's shown, or sends what the terminal has room for. Returns what's left."""
+        ends = [self.keyboard]
+        can_read, can_write, _ = select.select(ends, ends if unsent else [], [], PATIENCE)
+        assert can_read or can_write, self.shown[-500:]
+        if can_read:
+            self.shown += os.read(self.keyboard, 65536)
+        return unsent[os.write(self.keyboard, unsent):] if can_write else unsent
 
     def ask(self, keys, term):
         """Types keys that bring up the question, and waits until it's ready for an answer."""
@@ -54,7 +66,32 @@ class Session:
         return self.process.wait(PATIENCE)
 
 
+def take_file(name):
+    with open(name) as file:
+        text = file.read()
+    os.remove(name)
+    return text
+
+
 for term in ["xterm", "dumb"]:
+    # Ctrl-C drops a half-typed line and asks. At the question it declines, as it does at a list.
+    with Session(term) as session:
+        for half_typed in ["", "supply 2", "yes"]:
+            session.press(half_typed, half_typed)
+            session.ask(CTRL_C, term)
+            session.press(CTRL_C, "Nothing was changed.", "> ")
+        session.press("head a 1 1 lawn\rremove\r", "a (1.00 gpm")
+        session.press(CTRL_C, "No heads were picked.", "> ")
+        session.press("save g\r", "Saved g.zones.", "> ")
+        assert take_file("g.zones").startswith("supply 1.00\n")
+        session.press("supply 2" + CTRL_C)
+        assert session.exit_code() == 0
+
+    with Session(term) as session:
+        session.ask(CTRL_C, term)
+        session.press("yes\r")
+        assert session.exit_code() == 0
+
     # Only a yes stops, however often Ctrl-D is pressed.
     with Session(term) as session:
         session.ask(CTRL_D, term)
