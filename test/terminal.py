@@ -3,10 +3,12 @@
 import fcntl
 import os
 import pty
+import random
 import select
 import signal
 import subprocess
 import termios
+import time
 
 CTRL_C = "\x03"
 CTRL_D = "\x04"
@@ -17,7 +19,7 @@ PATIENCE = 30  # seconds
 class Session:
     """A session with an unsaved change, which is waiting for a command."""
 
-    def __init__(self, term, on_hangup=signal.SIG_DFL):
+    def __init__(self, term, on_hangup=signal.SIG_DFL, stdout=None):
         def take_terminal():
             os.setsid()
             fcntl.ioctl(0, termios.TIOCSCTTY, 0)
@@ -25,7 +27,7 @@ class Session:
 
         self.keyboard, device = pty.openpty()
         self.process = subprocess.Popen(
-            [os.environ["PROGRAM"]], stdin=device, stdout=device, stderr=device,
+            [os.environ["PROGRAM"]], stdin=device, stdout=stdout or device, stderr=device,
             env={"TERM": term}, preexec_fn=take_terminal)
         os.close(device)
         os.set_blocking(self.keyboard, False)
@@ -61,6 +63,11 @@ class Session:
     def ask(self, keys, term):
         """Types keys that bring up the question, and waits until it's ready for an answer."""
         self.press(keys, QUESTION, "> " if term == "dumb" else "[y/N]")
+
+    def settle(self):
+        """Reads until the terminal has been quiet for a moment."""
+        while select.select([self.keyboard], [], [], 0.1)[0]:
+            self.exchange(b"")
 
     def exit_code(self):
         return self.process.wait(PATIENCE)
@@ -121,3 +128,35 @@ for term in ["xterm", "dumb"]:
                     session.ask(keys, term)
                 os.close(session.keyboard)
                 assert session.exit_code() == exit_code, (term, on_hangup, keys)
+
+# Without a yes, no run of keys loses the design, however fast they come and whatever is waiting for
+# them. A y that Enter doesn't follow isn't a yes.
+for seed in range(24):
+    rng = random.Random(seed)
+    with Session("dumb" if seed % 4 == 3 else "xterm") as session:
+        session.press("head a 1 1 lawn\r", "> ")
+        others = rng.sample([CTRL_D, CTRL_D * 2, "y", "quit\r", "remove\r"], rng.randrange(6))
+        for _ in range(300):
+            session.press(rng.choice([CTRL_C, CTRL_C * 3] + others))
+            time.sleep(rng.choice([0, 0, 0.0001, 0.0005, 0.003]))
+
+        # Any question or list may be open by now. Ctrl-C closes it, or else brings one up.
+        for _ in range(100):
+            session.settle()
+            assert session.process.poll() is None, seed
+            start = len(session.shown)
+            session.press(CTRL_C)
+            session.settle()
+            if session.shown[start:].endswith(b"Nothing was changed.\r\n> "):
+                break
+        session.press("save g\r", "Saved g.zones.")
+        assert "head a " in take_file("g.zones"), seed
+
+# In a pipeline such as `zones | tee log`, Ctrl-C also ends the program that reads the output.
+reader, writer = os.pipe()
+with Session("xterm", stdout=writer) as session:
+    os.close(reader)
+    session.ask(CTRL_C, "xterm")
+    session.press("no\r", "Nothing was changed.", "> ")
+    session.press("save g\r", "Saved g.zones.")
+    assert take_file("g.zones").startswith("supply 1.00\n")
