@@ -23,6 +23,8 @@ None.
 13. Neither a failed save nor a crash leaves a file half written.
 14. With `change`, either every head that I picked gets the new figures, or nothing changes.
 15. `change` alters no other head's flow or rate, and no head's name, planting or place among the heads.
+16. While the program waits for me at a terminal, neither Ctrl-C nor Ctrl-D discards unsaved changes
+    without my yes.
 
 ## Other rules
 - The tolerance is a percentage or a rate, and its unit has to be written. A percentage is of the
@@ -66,7 +68,10 @@ None.
 - A refused line changes nothing, and the session goes on. A line with a control character is refused.
 - Where an answer is read as a line, anything but yes, y, no or n declines the question and is refused.
   In the terminal's own question, Enter, Ctrl-C and Ctrl-D decline it.
-- A designer who types at a terminal is asked there, even if the output goes to a file.
+- A designer who types at a terminal is asked there, even if the output goes to a file. If it goes to
+  a program that has ended, as `tee` does at Ctrl-C, the rest is printed on standard error.
+- At a terminal, Ctrl-C doesn't stop a busy command. It takes effect at the next prompt or question.
+- At a terminal, an answer counts only once Enter ends it.
 - Between commands, blank lines and lines that begin with # are skipped. A # later in a line doesn't
   begin a comment.
 - The digit after a planting's # is one of 0 to 9. The rule covers `depth default` too.

@@ -98,7 +98,7 @@ pub fn Design.adopt(edit self, proposed: Plan, picked: [Size], edit dialog: Dial
   lines = report.describe_changes(@plan, proposed)
   zones = splits.split_zones(@plan, proposed, picked)
   if zones.is_empty() {
-    for line in lines { Console.print(line) }
+    for line in lines { dialog.say(line) }
   } else if not dialog.allows(report.split_question(lines, zones)) {
     return false
   }

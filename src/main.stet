@@ -3,8 +3,11 @@ must be proved
 
 import cli
 import io
+import sockets
+import unix
 import ./commands { Mistake }
 import ./dialog { Dialog }
+import ./keyboard { Keyboard }
 import ./saving { Archive }
 import ./session { Session }
 
@@ -48,5 +51,13 @@ fn converse(dialog: Dialog) -> u8 {
 
 fn main() -> u8 {
   _ = cli.read<Options>("zones") catch e { return cli.report(e) }
-  converse(Dialog.new()) catch e { io.report(2, "zones: {e}") }
+
+  // Ctrl-C is caught for the whole of a typed session, so there's no moment at which it ends one.
+  is_typed = Terminal.is_terminal(:input)
+  caught: List<unix.SignalKind> = if is_typed { [:int] } else { [] }
+  sockets.receive_signals(caught, interrupts => {
+    converse(Dialog.new(is_typed, Keyboard.new(interrupts)))
+  }) catch e {
+    io.report(2, "zones: {e}")
+  }
 }

@@ -129,7 +129,7 @@ pub fn Archive.save(edit self, given_name: Text?, plan: Plan, depths: Depths, ed
   file = File { name, contents: design_file.write(plan, depths).into_bytes() }
   if not @write(file, edit dialog) { return }
 
-  Console.print("Saved {file.name}.")
+  dialog.say("Saved {file.name}.")
   self = Archive { last_file: file, plan, depths }
 }
 
@@ -169,7 +169,7 @@ pub fn Archive.open(
 
   if not @may_discard(design.plan, depths, edit dialog) { return }
 
-  Console.print("Opened {name}.")
+  dialog.say("Opened {name}.")
   self = Archive { last_file: File { name, contents }, plan: new_design.plan, depths: new_depths }
   (design, depths) = (new_design, new_depths)
 }

@@ -1,4 +1,5 @@
 // Carries out the designer's commands.
+import screen_io
 import ./changes
 import ./commands { Command, Mistake }
 import ./design { Design }
@@ -131,10 +132,10 @@ pub fn Session.step(edit self) -> Bool {
   claim never uses files except [files.read, Archive.save]
   claim before Archive.save(_, name, _, _, _) { name is not none or not old @has_gone_wrong }
 
-  line = @dialog.read_line() else return not @may_stop()
+  line = (@dialog.read_line() catch screen_io.Interrupted(_) { none }) else return not @may_stop()
   command = commands.parse(line) else return true
   {
-    @run(command) catch NothingPicked(_) { Console.print("No heads were picked.") }
+    @run(command) catch NothingPicked(_) { @dialog.say("No heads were picked.") }
   } catch changes.Refusal(refusal) {
     fail Mistake { message: report.describe_refusal(refusal) }
   }
@@ -277,7 +278,7 @@ fn Session.run(edit self, command: Command) {
     :split(names, zone) => @split(names, zone)
     :save(name) => @save(name)
     :open(name) => @archive.open(name, edit @design, edit @depths, edit @dialog)
-    :help => Console.print(commands.help())
+    :help => @dialog.say(commands.help())
     :quit => {}
   }
 }
@@ -312,26 +313,26 @@ fn Session.show_plan(edit self) {
   // The plan that's printed is the one in force, with the depths that were set.
   claim if succeeds {
     any report.describe_plan(plan, depths) returned text {
-      plan == @design.plan and identical(depths, @depths) and Console.print(text) called
+      plan == @design.plan and identical(depths, @depths) and Dialog.say(_, text) called
     }
   }
 
   // A planting's own depth either applies to some head or is listed.
   claim if succeeds {
     every planting, own in @depths.by_planting {
-      watering.has_head(@design.plan, planting) or Console.print(report.describe_unused(own)) called
+      watering.has_head(@design.plan, planting) or Dialog.say(_, report.describe_unused(own)) called
     }
   }
 
   @check_limits_are_set()
   @design.place_all()
-  Console.print(report.describe_plan(@design.plan, @depths))
-  for own in @depths.unused(@design.plan) { Console.print(report.describe_unused(own)) }
+  @dialog.say(report.describe_plan(@design.plan, @depths))
+  for own in @depths.unused(@design.plan) { @dialog.say(report.describe_unused(own)) }
 
   unplaced = @design.plan.unplaced_count()
   if unplaced > 0 and regrouping.regroup(@design.plan) is some(better) {
     gain = unplaced - better.unplaced_count()
-    if gain > 0 { Console.print("Type regroup to place {gain} more.") }
+    if gain > 0 { @dialog.say("Type regroup to place {gain} more.") }
   }
 }
 
@@ -340,7 +341,7 @@ fn Session.regroup(edit self) {
   if regrouping.regroup(@design.plan) is some(better) {
     _ = @design.adopt(better, [], edit @dialog)
   } else {
-    Console.print("No better grouping was found.")
+    @dialog.say("No better grouping was found.")
   }
 }
 

@@ -140,6 +140,9 @@ for seed in range(24):
             session.press(rng.choice([CTRL_C, CTRL_C * 3] + others))
             time.sleep(rng.choice([0, 0, 0.0001, 0.0005, 0.003]))
 
+        # If Ctrl-C empties the input just as a read begins, it's only seen once that read returns.
+        session.press(CTRL_D)
+
         # Any question or list may be open by now. Ctrl-C closes it, or else brings one up.
         for _ in range(100):
             session.settle()
