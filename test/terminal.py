@@ -1,5 +1,5 @@
 #!/usr/bin/env python3
-# Tests Ctrl-C, Ctrl-D and a hang-up with the built program, $PROGRAM, on a real terminal.
+# Tests pastes, Ctrl-C, Ctrl-D and a hang-up with the built program, $PROGRAM, on a real terminal.
 import fcntl
 import os
 import pty
@@ -81,6 +81,20 @@ def take_file(name):
 
 
 for term in ["xterm", "dumb"]:
+    # The lines after an answer all run, whether they come with the question or once it's shown.
+    up_to_split = "supply 10\rvalves 200\rhead a 4 1 lawn\rhead b 4 1 lawn\rplan\rsplit 1 b\r"
+    with Session(term) as session:
+        fronts = "".join(f"head front{n} 1.85 1.6 lawn\r" for n in range(1, 201))
+        session.press(f"{up_to_split}yes\r{fronts}plan\rsave g\r", "Saved g.zones.")
+        assert b"202 of 202 heads placed" in session.shown and b"error" not in session.shown
+        assert take_file("g.zones").count("head ") == 202
+
+    with Session(term) as session:
+        session.press(up_to_split, "Split zone 1?")
+        session.press("yes\rhead c 1 1 lawn\rhead d 1 1 lawn\rsave g\r", "Saved g.zones.")
+        session.press("plan\r", "4 of 4 heads placed")
+        assert take_file("g.zones").count("head ") == 4
+
     # Ctrl-C drops a half-typed line and asks. At the question it declines, as it does at a list.
     with Session(term) as session:
         for half_typed in ["", "supply 2", "yes"]:
