@@ -60,6 +60,15 @@ class Session:
             self.shown += os.read(self.keyboard, 65536)
         return unsent[os.write(self.keyboard, unsent):] if can_write else unsent
 
+    def paste(self, text, *expected):
+        """Pastes as tmux does, with brackets around the text if the program has asked for them."""
+        while select.select([self.keyboard], [], [], 0)[0]:
+            self.exchange(b"")
+        keys = text.replace("\n", "\r")
+        if self.shown.rfind(b"\x1b[?2004h") > self.shown.rfind(b"\x1b[?2004l"):
+            keys = f"\x1b[200~{keys}\x1b[201~"
+        self.press(keys, *expected)
+
     def ask(self, keys, term):
         """Types keys that bring up the question, and waits until it's ready for an answer."""
         self.press(keys, QUESTION, "> " if term == "dumb" else "[y/N]")
@@ -177,3 +186,46 @@ with Session("xterm", stdout=writer) as session:
     session.press("no\r", "Nothing was changed.", "> ")
     session.press("save g\r", "Saved g.zones.")
     assert take_file("g.zones").startswith("supply 1.00\n")
+
+
+def draw_script(rng):
+    """Returns lines that name their heads, and follow each question with its answer."""
+    script = "supply 10\nvalves 999\nsave g\n"
+    for n in range(1, rng.randint(2, 6)):
+        script += f"head a{n} 1 1 bed\nhead b{n}\t1 1 bed\nmove a{n} b{n} to {10 * n}\n"
+        script += rng.choice([
+            f"split {10 * n} b{n}\n" + rng.choice(["yes", "Y", "no", " n "]),
+            "open g\n" + rng.choice(["yes", "no"]),
+            "save other\nno",
+        ]) + "\n"
+        script += "".join(f"head é{n}-{i} 1 1 lawn\n" for i in range(rng.choice([0, 2, 300])))
+    return script + "save last\n"
+
+
+# However a paste is cut into pieces, it leaves the design that it leaves when it's piped.
+open("other.zones", "w").close()
+for seed in range(40):
+    rng = random.Random(seed)
+    script = draw_script(rng)
+    subprocess.run([os.environ["PROGRAM"]], input=script.encode(), capture_output=True, check=True)
+    piped = take_file("g.zones"), take_file("last.zones")
+
+    answers = [at + 1 for at in range(len(script)) if script.startswith(("\nyes", "\nno"), at)]
+    cuts = rng.sample(range(len(script)), rng.randrange(4)) + answers[:rng.randrange(3)]
+    ends = sorted({0, *cuts})
+    with Session("dumb" if seed % 4 == 3 else "xterm") as session:
+        for start, end in zip(ends, ends[1:]):
+            session.paste(script[start:end])
+            time.sleep(rng.choice([0, 0.002, 0.1]))
+        session.paste(script[ends[-1]:], "Saved last.zones.")
+        assert (take_file("g.zones"), take_file("last.zones")) == piped, seed
+
+# A line of any length is run whole or reported. The terminal keeps only 4,095 bytes of one.
+for size in [4094, 4095, 4096, 4097, 20000]:
+    with Session("xterm") as session:
+        line = "remove a".ljust(size - 2) + "b1"
+        session.paste(f"head a 1 1 x\nhead b 1 1 x\nhead b1 1 1 x\n{line}\nsave g\n", "Saved g")
+        is_refused = b"error: " in session.shown
+        left = [row.split()[1] for row in take_file("g.zones").splitlines() if "head" in row]
+        assert left == (["a", "b", "b1"] if is_refused else ["b"]), (size, left)
+        assert is_refused == (size >= 4095), size
