@@ -25,6 +25,8 @@ None.
 15. `change` alters no other head's flow or rate, and no head's name, planting or place among the heads.
 16. While the program waits for me at a terminal, neither Ctrl-C nor Ctrl-D discards unsaved changes
     without my yes.
+17. Each command that I paste is run or reported, so long as I name the heads and follow each question
+    with its answer.
 
 ## Other rules
 - The tolerance is a percentage or a rate, and its unit has to be written. A percentage is of the
@@ -66,8 +68,8 @@ None.
   word `default` doesn't depend on case. A planting that then gets a depth again is listed last.
 - `plan` suggests `regroup` if that would place more heads.
 - A refused line changes nothing, and the session goes on. A line with a control character is refused.
-- Where an answer is read as a line, anything but yes, y, no or n declines the question and is refused.
-  In the terminal's own question, Enter, Ctrl-C and Ctrl-D decline it.
+- An answer is one line. Anything but yes, y, no or n declines the question and is refused. But at a
+  terminal that can draw menus, Enter by itself and Ctrl-D are just a no.
 - A designer who types at a terminal is asked there, even if the output goes to a file. If it goes to
   a program that has ended, as `tee` does at Ctrl-C, the rest is printed on standard error.
 - At a terminal, Ctrl-C doesn't stop a busy command. It takes effect at the next prompt or question.

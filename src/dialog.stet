@@ -1,12 +1,12 @@
-// Reads the designer's lines, and asks them questions: by a menu at a terminal, and otherwise by
-// plain lines.
+// Reads the designer's lines, and asks them questions. Heads are picked from a menu at a terminal,
+// and everything else is plain lines.
 import io
 import screen_io
 import system
 import terminal
 import extra/prompt
 import ./commands { Mistake }
-import ./keyboard { Keyboard, with_screen }
+import ./keyboard { Keyboard, SparingCtrlC }
 
 // `is_typed` is whether the input is a terminal, and not a file or a pipe.
 pub type Dialog {
@@ -17,12 +17,11 @@ pub type Dialog {
 
 pub fn Dialog.new(is_typed: Bool, keyboard: Keyboard) -> Dialog { Dialog { is_typed, keyboard } }
 
-// Returns none at the end of the input, and fails with Interrupted at Ctrl-C.
-pub fn Dialog.read_line(edit self, needs_enter: Bool = false) -> Text? {
-  if @is_typed { _ = Stderr.write("> ") }
-
+// Returns none at the end of the input, and fails with Interrupted at Ctrl-C. Only a designer who
+// types sees the label.
+pub fn Dialog.read_line(edit self, label: Str = "> ", needs_enter: Bool = false) -> Text? {
   bytes = try if @is_typed {
-    @keyboard.read_line(needs_enter)
+    @keyboard.read_line(label, needs_enter)
   } else {
     io.read_stdin_line(system.no_limit)
   }
@@ -47,19 +46,28 @@ fn Dialog.ask(self, line: Str) {
   if @is_typed and not Terminal.is_terminal(:output) { io.print_error(line) } else { @say(line) }
 }
 
-// Enter by itself, and Ctrl-C, both mean no.
+// Whether the designer types at a terminal that can draw a menu.
+fn Dialog.has_screen(self) -> Bool { @is_typed and Env.get("TERM") != "dumb" }
+
+// Ctrl-C means no. On a screen, so do Ctrl-D and Enter by itself.
+//
+// The answer is read as a command is. extra/prompt's question would lose pasted commands: it
+// changes the terminal's mode under them, and takes a whole paste for one answer.
 pub fn Dialog.confirm(edit self, question: Str) -> Bool {
-  claim before prompt.confirm(_, if_enter) { if_enter == false }
   claim if succeeds and result {
-    prompt.confirm returned true or Dialog.confirm_by_line returned true
+    last Dialog.read_line returned some(typed) and typed.trim().lower_ascii() is "yes" | "y"
   }
 
-  if not @is_typed { return @confirm_by_line(question) }
-
-  with_screen(screen => with screen_io.ScreenIo = screen {
-    prompt.confirm(question, false) catch screen_io.Interrupted(_) { false }
-  }) catch terminal.NoTerminal(_) {
-    @confirm_by_line(question)
+  has_screen = @has_screen()
+  if not has_screen { @ask("{question} (yes or no)") }
+  label: Text = if has_screen { "{question} [y/N] " } else { "> " }
+  line = @read_line(label, needs_enter: true) catch screen_io.Interrupted(_) { return false }
+  match line?.trim().lower_ascii() {
+    some("yes" | "y") => true
+    some("no" | "n") => false
+    some("") | none if has_screen => false
+    some(_) => fail Mistake { message: "expected yes or no, so nothing was changed" }
+    none => fail Mistake { message: "the input ended before a yes or no" }
   }
 }
 
@@ -70,31 +78,18 @@ pub fn Dialog.allows(edit self, question: Str) -> Bool {
   false
 }
 
-fn Dialog.confirm_by_line(edit self, question: Str) -> Bool {
-  claim if succeeds and result {
-    last Dialog.read_line returned some(typed) and typed.trim().lower_ascii() is "yes" | "y"
-  }
-
-  @ask("{question} (yes or no)")
-  line = @read_line(needs_enter: true) catch screen_io.Interrupted(_) { return false }
-  answer = line else fail Mistake { message: "the input ended before a yes or no" }
-  match answer.trim().lower_ascii() {
-    "yes" | "y" => true
-    "no" | "n" => false
-    else => fail Mistake { message: "expected yes or no, so nothing was changed" }
-  }
-}
-
 // Returns the indexes of the choices that the designer picks. Esc and Ctrl-C pick nothing.
 pub fn Dialog.choose(edit self, title: Str, choices: List<Text>) -> List<Size> {
-  if not @is_typed { return @choose_by_line(title, choices) }
+  if not @has_screen() { return @choose_by_line(title, choices) }
 
   var menu = prompt.Menu.new(title, choices)
-  with_screen(screen => with screen_io.ScreenIo = screen {
-    marked = menu.multi_select() catch screen_io.Interrupted(_) { none }
-    marked else []
-  }) catch terminal.NoTerminal(_) {
-    @choose_by_line(title, choices)
+  with Signals = SparingCtrlC {} {
+    terminal.prompt(screen => with screen_io.ScreenIo = screen {
+      marked = menu.multi_select() catch screen_io.Interrupted(_) { none }
+      marked else []
+    }) catch terminal.NoTerminal(_) {
+      @choose_by_line(title, choices)
+    }
   }
 }
 

@@ -3,12 +3,17 @@ import screen_io { Interrupted }
 import sockets { SignalQueue }
 import system
 import tasks
-import terminal
+import unix
+import ./commands { Mistake }
 
 // The terminal usually acts on these keys itself. But those that were typed while a menu had it
 // arrive as bytes.
 const ctrl_c: u8 = 3
 const ctrl_d: u8 = 4
+const enter: u8 = 13
+
+// Linux keeps this many bytes of a typed line, and drops the rest without a word.
+const cut_line_bytes = 4095
 
 // `interrupts` has a signal for each Ctrl-C.
 pub type Keyboard { interrupts: read SignalQueue, unread: Deque<u8> = Deque() }
@@ -32,19 +37,20 @@ fn Keyboard.wait_for_keys(edit self) {
   }
 }
 
-// Returns a line, or none at Ctrl-D. If part of a line came first, Ctrl-D ends it, unless it
-// `needs_enter`. Ctrl-C drops the line, and fails with Interrupted.
-pub fn Keyboard.read_line(edit self, needs_enter: Bool) -> List<u8>? {
+fn show(text: Str) {
+  if Terminal.is_terminal(:error) or not Terminal.is_terminal(:output) {
+    _ = Stderr.write(text)
+  } else {
+    Stdout.write(text)
+  }
+}
+
+// Returns what's typed up to the next key that ends a line, and that key.
+fn Keyboard.read_to_line_end(edit self) -> (List<u8>, u8) {
   var line = List<u8>()
   loop {
     while @unread.pop_front() is some(key) {
-      if key == '\n' { return line.strip_prefix("\u{feff}") else line }
-      if key == ctrl_c or key == ctrl_d {
-        _ = Stderr.write("\n")
-        if key == ctrl_c { fail Interrupted {} }
-        return if needs_enter or line.is_empty() { none } else { line }
-      }
-
+      if ['\n', enter, ctrl_c, ctrl_d].has(key) { return (line, key) }
       line.push(key)
     }
 
@@ -52,15 +58,33 @@ pub fn Keyboard.read_line(edit self, needs_enter: Bool) -> List<u8>? {
   }
 }
 
-// Runs a menu. It would take a signal as an order to end the program, so Ctrl-C is made a plain key
-// from before it starts until after it ends.
-pub fn with_screen<R: Owned, E>(ask: fn(terminal.PromptIo) -> R fails E) -> R {
-  _ = Terminal.set_input_mode(:raw)
-  answer = terminal.prompt(ask) catch error {
-    _ = Terminal.set_input_mode(:normal)
-    fail error
+// Returns a line, or none at Ctrl-D. If part of a line came first, Ctrl-D ends it, unless it
+// `needs_enter`. Ctrl-C drops the line, and fails with Interrupted.
+pub fn Keyboard.read_line(edit self, label: Str, needs_enter: Bool) -> List<u8>? {
+  show(label)
+  (line, key) = @read_to_line_end()
+  if key == ctrl_c or key == ctrl_d { show("\n") }
+  if key == ctrl_c { fail Interrupted {} }
+  if key == ctrl_d and (needs_enter or line.is_empty()) { return none }
+
+  if line.size >= cut_line_bytes {
+    start = line[..20].trim_partial_char().utf8_lossy()
+    fail Mistake {
+      message: "the line \"{start}...\" is too long for a terminal; shorten it, or pipe it in",
+    }
   }
 
-  _ = Terminal.set_input_mode(:normal)
-  answer
+  line.strip_prefix("\u{feff}") else line
+}
+
+// While a menu is drawn, Ctrl-C is a plain key. But it's a signal just before and after, which
+// terminal.prompt would take as an order to end the program. This leaves it to the Keyboard.
+pub data SparingCtrlC {}
+
+pub SparingCtrlC is Signals {
+  fn catch(self, these: [unix.SignalKind], mutes: Bool, ms: Int) -> Signals.catch {
+    Signals.catch(these.filter(signal => signal is not :int), mutes, ms)
+  }
+
+  forward open_queue, release, received, exit_with_signal
 }

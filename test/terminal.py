@@ -31,7 +31,7 @@ class Session:
             env={"TERM": term}, preexec_fn=take_terminal)
         os.close(device)
         os.set_blocking(self.keyboard, False)
-        self.shown = b""
+        self.shown = bytearray()
         self.press("", "> ")
         self.press("supply 1\r", "> ")
 
@@ -103,6 +103,12 @@ for term in ["xterm", "dumb"]:
         session.press("yes\rhead c 1 1 lawn\rhead d 1 1 lawn\rsave g\r", "Saved g.zones.")
         session.press("plan\r", "4 of 4 heads placed")
         assert take_file("g.zones").count("head ") == 4
+
+    # So do those that come with the keys for a list. A command isn't taken for an answer in silence.
+    with Session(term) as session:
+        session.press(up_to_split.replace("split 1 b", "split 1"), "b (4.00 gpm")
+        pick = "1\r" if term == "dumb" else " \r"
+        session.press(f"{pick}yes\rquit\rplan\rplan\r", "error: expected yes or no", "on 2 valves")
 
     # Ctrl-C drops a half-typed line and asks. At the question it declines, as it does at a list.
     with Session(term) as session:
@@ -177,6 +183,16 @@ for seed in range(24):
                 break
         session.press("save g\r", "Saved g.zones.")
         assert "head a " in take_file("g.zones"), seed
+
+# Nor does a Ctrl-C that comes just as a menu opens or closes.
+with Session("xterm") as session:
+    rng = random.Random(0)
+    session.press("head a 1 1 lawn\r", "> ")
+    for _ in range(20000):
+        session.press(rng.choice([CTRL_C, "remove\r"]))
+        time.sleep(rng.random() / 5000)
+    session.settle()
+    assert session.process.poll() is None
 
 # In a pipeline such as `zones | tee log`, Ctrl-C also ends the program that reads the output.
 reader, writer = os.pipe()
