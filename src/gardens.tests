@@ -311,3 +311,20 @@ test "a planting may have a number after a #, and a head's name may have any #" 
     """
   check_session(lines, printed)
 }
+
+fn lawn_heads(name: Str, count: Int, figures: Str) -> Text {
+  List.filled_by(count, at => "head {name}{at} {figures} lawn\n").join("")
+}
+
+test "heads of two nozzles that just fit the valves are all placed" with scenarios {
+  (limits, large, small, placed) = each(
+    ("supply 12\nvalves 8\n", (16, "3.7 1.6"), (24, "1.5 1.6"), "40 of 40 heads placed, on 8"),
+    ("supply 10\nvalves 15\n", (14, "3.7 1.75"), (30, "3 1.6"), "44 of 44 heads placed, on 15"),
+  )
+  first = lawn_heads("large", large.0, large.1)
+  second = lawn_heads("small", small.0, small.1)
+  lines = each("{first}{second}plan\n", "{first}plan\n{second}plan\nregroup\nyes\nplan\n")
+  scenarios.run(main.main, autostart: false, () => {
+    expect run_command("", input: limits + lines).stdout.ends_with("\n{placed} valves.\n")
+  })
+}
