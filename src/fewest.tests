@@ -2,9 +2,8 @@
 // with a slow count of the fewest. Numbers are in hundredths.
 import random
 import ./design { Design }
-import ./limits { Amount, Limits }
 import ./placing
-import ./plan { Head, Plan }
+import ./plan { Plan }
 import ./regrouping
 import ./samples { head, plan_of }
 
@@ -138,4 +137,30 @@ test "with too few valves, plan places as many heads as the search alone" {
   if plan.entries[..lawn.heads.size].all(entry => entry.zone is not none) {
     expect valves_of(plan, "lawn") == lawn.fewest
   }
+}
+
+test "the fewest zones are found for up to 60 heads of four kinds, and each head gets one" {
+  set_time_limit(120s)
+  var rng = random.new(u64(each(100..160)))
+  lawn = draw_planting(edit rng, "lawn")
+  groups = pack(lawn.heads, limits_with(0)) else panic("the planting is within the limit")
+  expect groups.size == lawn.fewest
+  expect groups.flat_map(group => group).sorted() == List.filled_by(lawn.heads.size, at => at)
+
+  var zoned = List<(Head, Int)>()
+  for at, group in groups {
+    zoned.append(group.map(index => (lawn.heads[index], at + 1)))
+  }
+
+  expect plan_of(limits_with(groups.size), zoned).unplaced_count() == 0
+}
+
+test "a planting may be empty, or have the largest flows, but not a 61st head or a fifth kind" {
+  expect pack([], limits_with(0)) == []
+
+  most = Amount.units(Int.max_value())
+  expect pack([head("a", most), head("b", most)], Limits { supply: most }) == [[0], [1]]
+
+  expect pack(List.filled(61, head("a", 1)), limits_with(0)) is none
+  expect pack(List.filled_by(5, at => head("a", 1, Amount.units(1 + at))), limits_with(0)) is none
 }
