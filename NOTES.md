@@ -1,7 +1,9 @@
 # Notes
 
 ## Open questions about the spec
-None.
+- Does a valve that a planting shares in a mixed zone count among those that it takes? For now, rule 18
+  counts only the valves that a planting has to itself, since leaving a mixed zone frees none. So
+  `regroup` doesn't take a head out of a mixed zone unless that gains a valve or places more heads.
 
 ## Rules that must always hold
 1. Every head that I entered is in exactly one zone, or is listed with the one reason that's true of it.
@@ -27,6 +29,8 @@ None.
     without my yes.
 17. Each command that I paste is run or reported, so long as I name the heads and follow each question
     with its answer.
+18. If there are enough valves, a planting of up to 60 heads and four kinds of nozzle takes no more
+    than it needs: after `plan` if none of its heads had a zone, and after `regroup` if none is pinned.
 
 ## Other rules
 - The tolerance is a percentage or a rate, and its unit has to be written. A percentage is of the
@@ -36,7 +40,12 @@ None.
   valve that was free. Moving picked heads to a zone that's in use is just a move.
 - When there are too few valves, all the heads are grouped, and the groups with the most heads get the
   valves. That may not place the most heads, so a designer pins those that matter.
-- The search has a fixed budget, and settles for the best grouping that it has found by then.
+- For rule 18, there are enough valves if the planting's own and the free ones will do. Heads that need
+  more than the whole supply don't count toward its limits. Beyond that rule, the search has a fixed
+  budget, and settles for the best grouping that it has found by then.
+- If grouping all the unpinned heads afresh gains nothing, or places fewer, `regroup` changes only the
+  plantings that rule 18 calls for, and places what else it can. The others keep their zones, even
+  mixed ones.
 - Flows, rates and depths are above 0. A number that isn't whole hundredths is refused, not rounded.
 - A head's name is one word, and a planting is the rest of its line. Neither depends on case, and
   plantings are printed as they were typed, in lower case. Two heads can't share a name.
@@ -58,8 +67,9 @@ None.
 - If no valve is free, and a head would fit some of its planting's zones, but only mixed ones, that's
   its reason. For the other reasons, mixed zones count among its planting's zones.
 - `split` may take picked heads of two plantings to one free valve, which makes a mixed zone.
-- `regroup` takes the unpinned heads out of a mixed zone, and the zone takes heads again if that leaves
-  it one planting. But where the pins alone keep it mixed, the heads of their plantings stay.
+- When `regroup` groups all the unpinned heads, it takes them out of a mixed zone, and the zone takes
+  heads again if that leaves it one planting. But where the pins alone keep it mixed, the heads of
+  their plantings stay.
 - Unused depths are listed after the count of placed heads, and before any hint to regroup. An
   unplaced head counts as using its depth. They're in the order that the plantings got their depths,
   and a changed depth keeps its place. Each planting is shown as in its latest `depth` line, in lower

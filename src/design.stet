@@ -5,6 +5,7 @@ import ./dialog { Dialog }
 import ./limits { Limits }
 import ./placing
 import ./plan { Entry, Head, Plan, has_same_heads, keeps_other_pins, mixes_nothing }
+import ./regrouping
 import ./report
 import ./splits { splits_nothing }
 
@@ -73,7 +74,7 @@ pub fn Design.place_all(edit self) {
   claim placing.only_places(old @plan, @plan) and mixes_nothing(old @plan, @plan)
   claim every entry in @plan.entries { placing.is_settled(@plan, entry) }
 
-  placing.place_all(edit @plan)
+  regrouping.complete(edit @plan)
 }
 
 // Gives the heads their first zones. None has one yet, so this can't split a zone.

@@ -1,4 +1,6 @@
-// Groups every unpinned head afresh, since a plan that grew a change at a time may waste valves.
+// Groups heads afresh, since a plan may waste valves if it grew a change at a time, or if the
+// search ran out of its budget.
+import ./fewest
 import ./placing { only_places }
 import ./plan { Plan, Zone, keeps_pins, mixes_nothing }
 
@@ -48,13 +50,16 @@ fn copy_zones(before: Plan, fresh: Plan, edit after: Plan) {
   proved require only_places(after, fresh) and mixes_nothing(after, fresh)
   claim only_places(old after, after) and mixes_nothing(old after, after)
 
-  pinned_zones = after.zones()
+  start = copy after
+  kept_zones = start.zones()
   var without_valve = List<List<Size>>()
   for zone in fresh.zones() {
     if fresh.is_mixed(zone) { continue }  // It gained no heads.
 
-    members = fresh.indexes_where(entry => entry.zone == zone and not entry.is_pinned)
-    valve: Zone? = if pinned_zones.has(zone) { zone } else { former_valve(before, after, members) }
+    members = fresh
+      .indexes_where(entry => entry.zone == zone)
+      .filter(index => start.entries[index].zone is none)
+    valve: Zone? = if kept_zones.has(zone) { zone } else { former_valve(before, after, members) }
     if valve is some(kept) {
       placing.put_all(edit after, members, kept)
     } else {
@@ -65,12 +70,100 @@ fn copy_zones(before: Plan, fresh: Plan, edit after: Plan) {
   placing.open_zones(edit after, without_valve)
 }
 
+// The grouping of one planting's heads that needs the fewest valves.
+data Grouping { members: List<Size>, groups: List<List<Size>> }
+
+// Returns one for each planting that's within the limit for that, and has no zone in `fixed`.
+fn best_groupings(fixed: Plan) -> List<Grouping> {
+  var found = List<Grouping>()
+  placeable = fixed.indexes_where(entry => entry.head.flow <= fixed.limits.supply)
+  for _, members in placeable.group_by(index => fixed.entries[index].head.planting) {
+    if members.any(index => fixed.entries[index].zone is not none) { continue }
+
+    heads = members.map(index => fixed.entries[index].head)
+    groups = fewest.pack(heads, fixed.limits) else continue
+    found.push(Grouping { members, groups: groups.map(group => group.map(at => members[at])) })
+  }
+
+  found
+}
+
+// Whether it would free a valve, or place the rest of the planting's heads, at no other planting's
+// cost. Leaving a mixed zone frees no valve.
+fn Grouping.betters(self, plan: Plan, free_valves: Int) -> Bool {
+  zones = @members.filter_map(index => plan.entries[index].zone)
+  own_valves = Set.of(zones).count(zone => not plan.is_mixed(zone))
+  if zones.size == @members.size { return @groups.size < own_valves }
+  @groups.size <= own_valves + free_valves
+}
+
+// Its zones keep the valves that their heads had in `before`, where they can.
+fn Grouping.apply(self, before: Plan, edit plan: Plan) {
+  for index in @members { plan.lift(index) }
+
+  var without_valve = List<List<Size>>()
+  for group in @groups {
+    if former_valve(before, plan, group) is some(valve) {
+      placing.put_all(edit plan, group, valve)
+    } else {
+      without_valve.push(group)
+    }
+  }
+
+  placing.open_zones(edit plan, without_valve)
+}
+
+// Applies those that better the plan. Returns whether any did.
+fn apply_each(groupings: [Grouping], before: Plan, edit plan: Plan) -> Bool {
+  var has_changed = false, in_use = plan.zones().size
+  for grouping in groupings {
+    if grouping.betters(plan, plan.limits.valves - in_use) {
+      grouping.apply(before, edit plan)
+      (has_changed, in_use) = (true, plan.zones().size)
+    }
+  }
+
+  has_changed
+}
+
+// Gives each planting its best grouping, wherever that betters the plan. The heads that have a zone
+// in `fixed` stay, along with the rest of their plantings. Returns none if there's nothing to gain.
+fn tightened(plan: Plan, fixed: Plan) -> Plan? {
+  groupings = best_groupings(fixed)
+  var after = copy plan
+
+  // The valve that one planting frees may be just what an earlier one lacked.
+  if not apply_each(groupings, plan, edit after) { return none }
+  while apply_each(groupings, plan, edit after) {}
+  after
+}
+
+// Places the heads that have no zone. The search comes first, since where valves are short, its
+// groups may place more heads than the fewest groups would.
+pub fn complete(edit plan: Plan) {
+  claim only_places(old plan, plan) and mixes_nothing(old plan, plan)
+  claim every entry in plan.entries { placing.is_settled(plan, entry) }
+
+  start = copy plan
+  placing.place_all(edit plan)
+  better = tightened(plan, start) else return
+
+  // Copying the zones closes the gaps in their numbers. Other heads may then use the freed valves.
+  plan = start
+  copy_zones(start, better, edit plan)
+  placing.place_all(edit plan)
+}
+
 spec fn left_out(plan: Plan) -> Int { plan.entries.count(entry => entry.zone is none) }
 
 // Whether `after` places more heads, or as many on fewer valves.
 pub spec fn improves(before: Plan, after: Plan) -> Bool {
   left_out(after) < left_out(before)
     or (left_out(after) == left_out(before) and after.zones().size < before.zones().size)
+}
+
+fn is_better(before: Plan, after: Plan) -> Bool {
+  (after.unplaced_count(), after.zones().size) < (before.unplaced_count(), before.zones().size)
 }
 
 // Returns a plan that places more heads, or as many on fewer valves, if it finds one.
@@ -80,10 +173,18 @@ pub fn regroup(plan: Plan) -> Plan? {
   claim if result is some(after) { improves(plan, after) }
 
   var after = starting_point(plan), fresh = copy after
-  placing.place_all(edit fresh)
+  complete(edit fresh)
   copy_zones(plan, fresh, edit after)
 
-  is_better =
-    (after.unplaced_count(), after.zones().size) < (plan.unplaced_count(), plan.zones().size)
-  if is_better { after } else { none }
+  // The designer may have grouped some heads better than the search can, or saved valves by mixing.
+  // That mustn't keep another planting from its best grouping.
+  if tightened(plan, pins_only(plan)) is some(partly) {
+    var filled = partly
+    placing.place_all(edit filled)
+    if not is_better(plan, after) or filled.unplaced_count() < after.unplaced_count() {
+      after = filled
+    }
+  }
+
+  if is_better(plan, after) { after } else { none }
 }

@@ -54,3 +54,9 @@ test "a zone takes heads again once the regrouping leaves it one planting" {
   heads = [(head("a", 1), 1), (head("rose", 1, 1, "roses"), 1), (head("b", 1), 0)]
   expect regrouped_zones(changes.pin(plan_of(small, heads), [0], 1)) == [1, 2, 1]
 }
+
+test "a planting is regrouped alone, if regrouping a mixed zone would cost the valve that it frees" {
+  heads = [(head("rose", 1, 1, "roses"), 1), (head("vine", 1, 1, "vines"), 1)]
+  plan = plan_of(small, heads[..] + [(head("a", 5), 3), (head("b", 4), 2), (head("c", 1), 3)])
+  expect regrouped_zones(plan) == [1, 1, 3, 3, 3]
+}

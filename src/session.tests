@@ -297,10 +297,16 @@ fn Run.regroup(edit self) -> Int {
   heads = @garden.heads.map(head => if head.is_pinned { head } else { Head { ..head, zone: 0 } })
   pins = Garden { ..@garden, heads }
 
-  // An unpinned head may stay where it is beside a pinned head of its planting, mixed zone or not.
+  // An unpinned head may stay where it is, mixed zone or not, beside a pinned head of its planting
+  // or if its whole planting is left alone.
   var fixed = copy pins
   for at, was in @garden.heads {
-    if after.heads[at] == was and pins.waters(was.zone, was.planting) { fixed.heads[at] = was }
+    is_left_alone = @garden.heads.all(
+      other => other.planting != was.planting or other.zone == 0 or after.heads.has(other)
+    )
+    if after.heads[at] == was and was.zone != 0 {
+      if is_left_alone or pins.waters(was.zone, was.planting) { fixed.heads[at] = was }
+    }
   }
 
   check_choices(fixed, after)

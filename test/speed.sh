@@ -28,6 +28,12 @@ pins=$(awk 'BEGIN { for (z = 1; z <= 750; z++) print "pin h" 2 * z - 1, "h" 2 * 
 check 750 1 1.5 '"bed" i % 2' 'it fits only a zone with mixed plantings' "$pins"
 check 3000 7 1.5 '"lawn"' '^3,000 of 3,000 heads placed, on 3,000 valves'
 
+# The most work that finding the fewest valves can take: 50 plantings with 15 heads of each of four
+# kinds. Then 1,000 plantings that each waste a valve, until they're regrouped.
+check 700 '1.5 + i % 4 * 0.73' 1.5 '"bed" int((i - 1) / 60)' '^3,000 of 3,000 heads placed'
+spread=$(awk 'BEGIN { for (i = 1; i <= 3000; i++) print "move h" i, "to", i; print "regroup\nyes" }')
+check 3000 1 1.5 '"bed" i % 1000' '^3,000 of 3,000 heads placed, on 1,000 valves' "$spread"
+
 # A planting for each head, with as many depths that are unused, and half of those taken away.
 depths=$(awk 'BEGIN {
   for (i = 1; i <= 6000; i++) print "depth 1 bed" i
