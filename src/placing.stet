@@ -125,7 +125,7 @@ pub spec fn is_one_planting(plan: Plan, indexes: [Size]) -> Bool {
 }
 
 // Whether each group has only heads from `indexes`, all of one planting.
-spec fn are_groups_of(plan: Plan, groups: [List<Size>], indexes: [Size]) -> Bool {
+pub spec fn are_groups_of(plan: Plan, groups: [List<Size>], indexes: [Size]) -> Bool {
   every group in groups {
     is_one_planting(plan, group) and every i in group { indexes.has(i) }
   }
