@@ -118,11 +118,7 @@ fn Grouping.apply(self, before: Plan, edit plan: Plan) {
   proved require placing.are_groups_of(plan, @groups, @members)
   claim moves_only(old plan, plan, @members)
 
-  for index in @members {
-    invariant moves_only(old plan, plan, @members)
-
-    plan.lift(index)
-  }
+  for index in @members { plan.lift(index) }
 
   var without_valve = List<List<Size>>()
   for group in @groups {
