@@ -1,9 +1,9 @@
 # Notes
 
 ## Open questions about the spec
-- Does a valve that a planting shares in a mixed zone count among those that it takes? For now, rule 18
-  counts only the valves that a planting has to itself, since leaving a mixed zone frees none. So
-  `regroup` doesn't take a head out of a mixed zone unless that gains a valve or places more heads.
+- Should `regroup` use more valves in all, to get one planting onto fewer? Say that lawn shares zone 1
+  with roses and zone 2 with vines, and would fit on one valve. That would take a third valve, so for
+  now `regroup` leaves it, in spite of rule 18. It does move the lawn if that takes no more valves.
 
 ## Rules that must always hold
 1. Every head that I entered is in exactly one zone, or is listed with the one reason that's true of it.
@@ -43,9 +43,9 @@
 - For rule 18, there are enough valves if the planting's own and the free ones will do. Heads that need
   more than the whole supply don't count toward its limits. Beyond that rule, the search has a fixed
   budget, and settles for the best grouping that it has found by then.
-- If grouping all the unpinned heads afresh gains nothing, or places fewer, `regroup` changes only the
-  plantings that rule 18 calls for, and places what else it can. The others keep their zones, even
-  mixed ones.
+- `regroup` can also change only the plantings that rule 18 calls for, and place what else it can. It
+  does so if grouping all the unpinned heads would gain nothing, or place fewer. The other plantings
+  then keep their zones, even mixed ones.
 - Flows, rates and depths are above 0. A number that isn't whole hundredths is refused, not rounded.
 - A head's name is one word, and a planting is the rest of its line. Neither depends on case, and
   plantings are printed as they were typed, in lower case. Two heads can't share a name.

@@ -43,6 +43,11 @@ pub fn Garden.is_mixed(self, zone: Int) -> Bool {
   Set.of(@members(zone).map(head => head.planting)).size > 1
 }
 
+// The valves in use, and then how many of those are mixed. There are only two plantings.
+pub fn Garden.valve_counts(self) -> (Int, Int) {
+  (@zones().size, @zones().count(zone => @is_mixed(zone)))
+}
+
 pub fn Garden.free_valve(self) -> Int? {
   List.filled_by(@valves, below => below + 1).first_where(valve => @members(valve).is_empty())
 }

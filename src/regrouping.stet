@@ -96,13 +96,20 @@ fn best_groupings(fixed: Plan) -> List<Grouping> {
   found
 }
 
-// Whether it would free a valve, or place the rest of the planting's heads, at no other planting's
-// cost. Leaving a mixed zone frees no valve.
+fn Grouping.valves_in(self, plan: Plan) -> Set<Zone> {
+  Set.of(@members.filter_map(index => plan.entries[index].zone))
+}
+
+// Whether it would place the rest of the planting's heads, or else put them on fewer valves without
+// taking a free one. Leaving a mixed zone frees no valve.
 fn Grouping.betters(self, plan: Plan, free_valves: Int) -> Bool {
-  zones = @members.filter_map(index => plan.entries[index].zone)
-  own_valves = Set.of(zones).count(zone => not plan.is_mixed(zone))
-  if zones.size == @members.size { return @groups.size < own_valves }
-  @groups.size <= own_valves + free_valves
+  valves = @valves_in(plan)
+  own_valves = valves.count(zone => not plan.is_mixed(zone))
+  if @members.any(index => plan.entries[index].zone is none) {
+    return @groups.size <= own_valves + free_valves
+  }
+
+  @groups.size < valves.size and @groups.size <= own_valves
 }
 
 // Whether only these heads have moved, none into a mixed zone.
@@ -191,17 +198,26 @@ pub fn complete(edit plan: Plan) {
 
 spec fn left_out(plan: Plan) -> Int { plan.entries.count(entry => entry.zone is none) }
 
-// Whether `after` places more heads, or as many on fewer valves.
-pub spec fn improves(before: Plan, after: Plan) -> Bool {
-  left_out(after) < left_out(before)
-    or (left_out(after) == left_out(before) and after.zones().size < before.zones().size)
+// Adds up each planting's valves, so a mixed zone counts more than once.
+fn valves_taken(plan: Plan) -> Int {
+  placed = plan.entries.filter(entry => entry.zone is not none)
+  Set.of(placed.map(entry => (entry.zone, entry.head.planting))).size
 }
+
+// Whether `after` places more heads, or as many on fewer valves, or on as many valves with fewer
+// plantings sharing them.
+pub spec fn improves(before: Plan, after: Plan) -> Bool {
+  (left_out(after), after.zones().size, valves_taken(after))
+    < (left_out(before), before.zones().size, valves_taken(before))
+}
+
+fn cost(plan: Plan) -> (Int, Int) { (plan.unplaced_count(), plan.zones().size) }
 
 fn is_better(before: Plan, after: Plan) -> Bool {
-  (after.unplaced_count(), after.zones().size) < (before.unplaced_count(), before.zones().size)
+  (cost(after), valves_taken(after)) < (cost(before), valves_taken(before))
 }
 
-// Returns a plan that places more heads, or as many on fewer valves, if it finds one.
+// Returns a plan that improves on this one, if it finds one.
 pub fn regroup(plan: Plan) -> Plan? {
   claim if result is some(after) { after.limits == plan.limits and keeps_pins(plan, after) }
   claim if result is some(after) { mixes_nothing(plan, after) }
@@ -213,13 +229,20 @@ pub fn regroup(plan: Plan) -> Plan? {
 
   // The designer may have grouped some heads better than the search can, or saved valves by mixing.
   // That mustn't keep another planting from its best grouping.
-  if tightened(plan, pins_only(plan)) is some(partly) {
+  pins = pins_only(plan)
+  is_cheaper = cost(after) < cost(plan)
+  if tightened(plan, pins) is some(partly) {
     var filled = partly
     placing.place_all(edit filled)
-    if not is_better(plan, after) or filled.unplaced_count() < after.unplaced_count() {
-      after = filled
+    if not is_cheaper or filled.unplaced_count() < after.unplaced_count() {
+      return if is_better(plan, filled) { filled } else { none }
     }
   }
 
-  if is_better(plan, after) { after } else { none }
+  if is_cheaper { return after }
+
+  // Plantings that share their valves may only be able to take fewer if they move together.
+  is_due = is_better(plan, after)
+    and best_groupings(pins).any(best => best.groups.size < best.valves_in(plan).size)
+  if is_due { after } else { none }
 }

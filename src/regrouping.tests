@@ -60,3 +60,16 @@ test "a planting is regrouped alone, if regrouping a mixed zone would cost the v
   plan = plan_of(small, heads[..] + [(head("a", 5), 3), (head("b", 4), 2), (head("c", 1), 3)])
   expect regrouped_zones(plan) == [1, 1, 3, 3, 3]
 }
+
+test "a planting leaves a mixed zone if its own valves can hold it, but takes no free one for that" {
+  (rose, vine) = (head("rose", 1, 1, "roses"), head("vine", 1, 1, "vines"))
+  heads = [(rose, 1), (head("a", 5), 1), (head("b", 5), 2)]
+  expect regrouped_zones(plan_of(small, heads)) == [1, 2, 2]
+  expect regrouped_zones(plan_of(small, heads[..] + [(vine, 2)])) is none
+}
+
+test "two plantings that share two valves get one each" {
+  rose = head("rose", 1, 1, "roses")
+  heads = [(head("a", 1), 1), (rose, 1), (head("b", 1), 2), (rose, 2)]
+  expect regrouped_zones(plan_of(small, heads)) == [1, 2, 1, 2]
+}

@@ -313,7 +313,7 @@ fn Run.regroup(edit self) -> Int {
   expect after.members(0).all(head => after.reason(head) is not none)
 
   gain = @garden.members(0).size - after.members(0).size
-  expect gain > 0 or (gain == 0 and after.zones().size < @garden.zones().size)
+  expect gain > 0 or (gain == 0 and after.valve_counts() < @garden.valve_counts())
   @conclude(reply, after, [])
   gain
 }
