@@ -1,10 +1,5 @@
 # Notes
 
-## Open questions about the spec
-- Should `regroup` use more valves in all, to get one planting onto fewer? Say that lawn shares zone 1
-  with roses and zone 2 with vines, and would fit on one valve. That would take a third valve, so for
-  now `regroup` leaves it, in spite of rule 18. It does move the lawn if that takes no more valves.
-
 ## Rules that must always hold
 1. Every head that I entered is in exactly one zone, or is listed with the one reason that's true of it.
 2. No zone draws more than my supply.
@@ -31,6 +26,7 @@
     with its answer.
 18. If there are enough valves, a planting of up to 60 heads and four kinds of nozzle takes no more
     than it needs: after `plan` if none of its heads had a zone, and after `regroup` if none is pinned.
+    But `regroup` doesn't take more valves in all just to get a planting out of its mixed zones.
 
 ## Other rules
 - The tolerance is a percentage or a rate, and its unit has to be written. A percentage is of the
