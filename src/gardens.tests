@@ -1,13 +1,6 @@
 // Whole sessions in which a planting could get the wrong amount of water without a word.
-import server/scenarios { CommandResult, run_command }
-import ./main
-
-fn check_session(lines: Str, printed: Str, exit_code: u8 = 0, stderr: Str = "") {
-  scenarios.run(main.main, autostart: false, () => {
-    expect run_command("", input: lines)
-      == CommandResult { exit_code, stdout: "{printed}\n", stderr }
-  })
-}
+import server/scenarios
+import ./tool { check_session, run, with_tool }
 
 test "plan adds no head to a mixed zone" with scenarios {
   lines = """
@@ -256,9 +249,10 @@ test "depth default takes away a planting's own depth, and is refused if it has 
       back lawn (0.75 in): l1
     1 of 1 head placed, on 1 valve.
     """
-  errors =
-    "line 8: \"back lawn\" has no depth of its own\nline 9: expected depth default PLANTING\n"
-  check_session(lines, printed, exit_code: 1, stderr: errors)
+  check_session(lines, printed, [
+    "line 8: \"back lawn\" has no depth of its own",
+    "line 9: expected depth default PLANTING",
+  ])
 }
 
 test "a comment after a planting is refused, and doesn't make another planting" with scenarios {
@@ -283,8 +277,8 @@ test "a comment after a planting is refused, and doesn't make another planting" 
     2 of 2 heads placed, on 1 valve.
     """
   reason = "a comment needs its own line; a # in a planting has to be followed by a digit"
-  errors = [5, 6, 7, 8, 9].map(number => "line {number}: {reason}\n").join("")
-  check_session(lines, printed, exit_code: 1, stderr: errors)
+  errors = [5, 6, 7, 8, 9].map(number => "line {number}: {reason}")
+  check_session(lines, printed, errors)
 }
 
 test "a planting may have a number after a #, and a head's name may have any #" with scenarios {
@@ -324,7 +318,7 @@ test "heads of two nozzles that just fit the valves are all placed" with scenari
   first = lawn_heads("large", large.0, large.1)
   second = lawn_heads("small", small.0, small.1)
   lines = each("{first}{second}plan\n", "{first}plan\n{second}plan\nregroup\nyes\nplan\n")
-  scenarios.run(main.main, autostart: false, () => {
-    expect run_command("", input: limits + lines).stdout.ends_with("\n{placed} valves.\n")
+  with_tool(() => {
+    expect run(limits + lines).stdout.ends_with("\n{placed} valves.\n")
   })
 }

@@ -4,8 +4,7 @@ import extra/tui
 import server/scenarios {
   CommandResult, HostProcess, becomes_true, read_file, run_command, start_command, write_file,
 }
-
-fn with_tool(scene: fn()) { scenarios.run(main, autostart: false, scene) }
+import ./tool { run, with_tool }
 
 // Zone 1 gets a and b, and is full. Zone 2 gets c, and valve 3 is free.
 const garden = """
@@ -29,7 +28,7 @@ const garden_plan = """
 
 // Enters the garden and then these lines, and returns what the lines printed.
 fn after_garden(lines: [u8]) -> CommandResult {
-  outcome = run_command("", input: concat([garden, "\n", lines]))
+  outcome = run(concat([garden, "\n", lines]))
   expect outcome.stdout.starts_with(garden_plan)
   CommandResult { ..outcome, stdout: outcome.stdout.trim_prefix(garden_plan) }
 }
@@ -356,17 +355,17 @@ test "blank lines and comments are skipped between commands, but aren't a yes" w
 
 test "a plan needs the supply and the valves" with scenarios {
   with_tool(() => {
-    expect run_command("", input: "plan\nsupply 1\nplan\n").stderr
+    expect run("plan\nsupply 1\nplan\n").stderr
       == "line 1: set the supply first, as in: supply 12\nline 3: set the valves first, as in: valves 6\n"
   })
 }
 
 test "help, and an argument" with scenarios {
   with_tool(() => {
-    expect run_command("", input: "help").stdout.contains("head NAME GPM IN/H PLANTING")
-    expect run_command("", input: "help").stdout.contains("\nchange [HEAD...] to GPM IN/H ")
-    expect run_command("", input: "help").stdout.contains("\ndepth default PLANTING ")
-    expect run_command("", input: "help").stdout.contains(each("\nsave [NAME] ", "\nopen NAME "))
+    expect run("help").stdout.contains("head NAME GPM IN/H PLANTING")
+    expect run("help").stdout.contains("\nchange [HEAD...] to GPM IN/H ")
+    expect run("help").stdout.contains("\ndepth default PLANTING ")
+    expect run("help").stdout.contains(each("\nsave [NAME] ", "\nopen NAME "))
     expect run_command("--help").stdout.contains("usage")
     expect run_command("garden.txt").exit_code == 2
   })

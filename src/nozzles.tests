@@ -1,18 +1,6 @@
 // Whole sessions that change a head's flow and rate.
-import server/scenarios { CommandResult, run_command, write_file }
-import ./main
-
-// Runs the lines in a folder that has this text in side.zones.
-fn check_session(lines: Str, printed: Str, errors: [Str] = [], file: Str = "end\n") {
-  scenarios.run(main.main, autostart: false, () => {
-    write_file("side.zones", file)
-    expect run_command("", input: lines) == CommandResult {
-      exit_code: if errors.is_empty() { 0 } else { 1 },
-      stdout: "{printed}\n",
-      stderr: errors.map(error => "{error}\n").join(""),
-    }
-  })
-}
+import server/scenarios { CommandResult, write_file }
+import ./tool { check_session, run, with_tool }
 
 test "a changed head keeps its zone and its pin, and plan shows its new figures" with scenarios {
   lines = """
@@ -199,13 +187,13 @@ test "new figures are an unsaved change, until they're saved or put back" with s
     2 of 2 heads placed, on 1 valve.
     """
   file = "supply 8\nvalves 2\ndepth 1 roses\nhead l1 2 1 lawn\nhead r1 1 1 roses\nzone 2 l1 r1\npinned l1\nend\n"
-  check_session(lines, printed, file: file)
+  check_session(lines, printed, files: [("side.zones", file)])
 }
 
 test "change isn't a line of a design file" with scenarios {
-  scenarios.run(main.main, autostart: false, () => {
+  with_tool(() => {
     write_file("odd.zones", "supply 8\nvalves 2\nhead a 2 1 lawn\nchange a to 1 1\nend\n")
-    expect run_command("", input: "open odd\n") == CommandResult {
+    expect run("open odd\n") == CommandResult {
       exit_code: 1,
       stderr: "line 1: odd.zones line 4: a design can't have a change line\n",
     }
@@ -245,7 +233,7 @@ test "figures that push a head out of its zone are taken only after a yes" with 
     4 of 4 heads placed, on 2 valves.
     """
   lines = "open side\nchange d b to 5 1\nno\nchange d b to 5 1\nyes\nplan"
-  check_session(lines, printed, file: two_zones)
+  check_session(lines, printed, files: [("side.zones", two_zones)])
 }
 
 test "if one head's zone can't have the figures, no head gets them" with scenarios {
@@ -257,5 +245,10 @@ test "if one head's zone can't have the figures, no head gets them" with scenari
 
   // The second open would ask if anything had changed.
   printed = "Opened side.zones.\nOpened side.zones."
-  check_session("open side\n{line}\nopen side", printed, ["line 2: {error}"], two_zones)
+  check_session(
+    "open side\n{line}\nopen side",
+    printed,
+    ["line 2: {error}"],
+    [("side.zones", two_zones)],
+  )
 }

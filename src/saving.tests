@@ -1,23 +1,9 @@
 // Whole sessions that save and open files, on a simulated machine.
 import sim
-import tasks
 import server/scenarios {
-  CommandResult, HostProcess, check_all_or_nothing, main_host, read_file, run_command,
-  start_command, write_file,
+  CommandResult, check_all_or_nothing, main_host, read_file, start_command, write_file,
 }
-import ./main
-
-fn with_tool(scene: fn()) { scenarios.run(main.main, autostart: false, scene) }
-
-fn run(lines: Str) -> CommandResult { run_command("", input: lines) }
-
-// Sends lines to a session that goes on, and returns what they print.
-fn send(process: HostProcess, lines: Str) -> Text {
-  printed = process.stdout().size
-  process.type_text("{lines}\n")
-  _ = tasks.sleep(1m)  // Time is simulated, so this just lets the program get to its next read.
-  process.stdout()[printed..]
-}
+import ./tool { run, send, with_tool }
 
 const blank_file = "tolerance 10%\ndepth 0.50\nend\n"
 
@@ -107,15 +93,15 @@ test "only the file that was last saved is replaced without a yes" with scenario
 test "a file that has changed since is asked about, and one that's gone isn't" with scenarios {
   with_tool(() => {
     process = start_command("")
-    expect send(process, "save a") == "Saved a.zones.\n"
+    expect send(process, "save a").text == "Saved a.zones.\n"
     write_file("a.zones", blank_file + "# mine\n")
-    expect send(process, "save\nno") == "Replace a.zones? (yes or no)\nNothing was changed.\n"
+    expect send(process, "save\nno").text == "Replace a.zones? (yes or no)\nNothing was changed.\n"
     expect read_file("a.zones") == blank_file + "# mine\n"
 
     write_file("a.zones", blank_file)
-    expect send(process, "save") == "Saved a.zones.\n"
+    expect send(process, "save").text == "Saved a.zones.\n"
     main_host().edit_disk(disk => { disk.files.clear() })
-    expect send(process, "save") == "Saved a.zones.\n"
+    expect send(process, "save").text == "Saved a.zones.\n"
     expect read_file("a.zones") == blank_file
   })
 }
@@ -126,11 +112,11 @@ test "a save that fails is refused, and changes neither the file nor which is la
     write_file("folder.zones/x", "")
     _ = send(process, "save a\nsupply 1\nsave folder")
     main_host().edit_disk(disk => { disk.free_bytes = 0 })
-    expect send(process, "save a\nsave b") == ""
+    expect send(process, "save a\nsave b").text == ""
     expect read_file("a.zones") == blank_file and read_file("b.zones") is none
 
     main_host().edit_disk(disk => { disk.free_bytes = 1_000_000 })
-    expect send(process, "save a") == "Saved a.zones.\n"
+    expect send(process, "save a").text == "Saved a.zones.\n"
     process.close_input()
     expect process.wait_for_exit(1s) == 1
     expect process.stderr().lines() == [
@@ -418,9 +404,9 @@ test "a file that's edited while open asks isn't replaced without a yes" with sc
   with_tool(() => {
     write_file("one.zones", one_head + "end\n")
     process = start_command("")
-    expect send(process, "supply 1\nopen one") == discard
+    expect send(process, "supply 1\nopen one").text == discard
     write_file("one.zones", blank_file)
-    expect send(process, "yes\nsave") == "Opened one.zones.\nReplace one.zones? (yes or no)\n"
+    expect send(process, "yes\nsave").text == "Opened one.zones.\nReplace one.zones? (yes or no)\n"
   })
 }
 
@@ -519,6 +505,6 @@ test "a designer who types can save without a name after a refused line" with sc
   with_tool(() => {
     write_file("front.zones", front_file)
     process = start_command("", has_terminal: true)
-    expect send(process, "open front\nopen bak\nremove a\nsave").contains("Saved front.zones.")
+    expect send(process, "open front\nopen bak\nremove a\nsave").text.contains("Saved front.zones.")
   })
 }

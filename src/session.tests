@@ -1,10 +1,9 @@
 // Runs random sessions through main, a line at a time, beside a model that's built from what was
 // typed. The program only gets to choose the zone of a head that needs one. Everything else that it
 // prints, asks or refuses has to be just what the model says.
-import tasks
 import server/scenarios { HostProcess, read_file, start_command, write_file }
-import ./main
 import ./model { Garden, Head, Tolerance, decimal }
+import ./tool { Reply, send, with_tool }
 
 // There are few of each value, so that steps often collide.
 type Name = a | b | c | d | e | f | g
@@ -45,9 +44,6 @@ type Step =
   | stray_yes
   | file(FileStep)
 
-// What the program wrote after one line.
-data Reply { text: Text = "", is_refused: Bool = false }
-
 const refused = Reply { is_refused: true }
 
 data File { slot: Slot, text: Text, garden: Garden }
@@ -60,14 +56,6 @@ type Run {
   answer: Answer = :no,
   files: Map<Slot, File> = Map(),
   last: File? = none,
-}
-
-fn Run.send(self, line: Str) -> Reply {
-  (printed, errors) = (@process.stdout().size, @process.stderr().size)
-  @process.type_text("{line}\n")
-  _ = tasks.sleep(1m)  // Time is simulated, so this just lets the program get to its next read.
-  expect @process.exit_code() is none
-  Reply { text: @process.stdout()[printed..], is_refused: @process.stderr().size > errors }
 }
 
 fn zone_words(zone: Int) -> Text {
@@ -93,9 +81,9 @@ fn list_of(action: Str, heads: [Head]) -> Reply {
 
 // Lists every head with its zone and its pin. Unlike `plan`, that changes nothing.
 fn Run.look(self) -> Reply {
-  list = @send("remove")
+  list = send(@process, "remove")
   if not list.is_refused {
-    expect @send("") == Reply { text: "No heads were picked.\n" }
+    expect send(@process, "") == Reply { text: "No heads were picked.\n" }
   }
 
   list
@@ -110,7 +98,7 @@ fn Run.pick(self, line: Str, action: Str, pick: Pick, offered: [Head]) -> (List<
     :from_list(_, _) | :nothing => []
   }
 
-  reply = @send(line.replace("HEADS", names.join(" ").upper_ascii()))
+  reply = send(@process, line.replace("HEADS", names.join(" ").upper_ascii()))
   if not names.is_empty() {
     if names.all(name => @garden.heads.any(head => head.name == name)) { return (names, reply) }
     expect reply == refused
@@ -120,12 +108,12 @@ fn Run.pick(self, line: Str, action: Str, pick: Pick, offered: [Head]) -> (List<
   expect reply == list_of(action, offered)
   if offered.is_empty() { return none }
   :from_list(first, second) = pick else {
-    expect @send("") == Reply { text: "No heads were picked.\n" }
+    expect send(@process, "") == Reply { text: "No heads were picked.\n" }
     return none
   }
 
   chosen = [first % offered.size, second % offered.size]
-  (chosen.map(at => offered[at].name), @send("{chosen[0] + 1} {chosen[1] + 1}"))
+  (chosen.map(at => offered[at].name), send(@process, "{chosen[0] + 1} {chosen[1] + 1}"))
 }
 
 // Checks the zones that the program chose for heads that had none in `fixed`.
@@ -153,7 +141,7 @@ fn with_moves(garden: Garden, reply: Reply) -> Garden {
 
 // Answers a question. `done` is what a yes should print.
 fn Run.agrees(self, done: Str = "") -> Bool {
-  expect @send(@answer.name) == match @answer {
+  expect send(@process, @answer.name) == match @answer {
     :yes => Reply { text: done }
     :no => Reply { text: "Nothing was changed.\n" }
     :nonsense => refused
@@ -213,7 +201,7 @@ fn Run.change(edit self, reply: Reply, expected: Garden?, picked: [Text] = []) {
 }
 
 fn Run.set_limits(edit self, line: Str, garden: Garden) {
-  @change(@send(line), garden.rearranged())
+  @change(send(@process, line), garden.rearranged())
 }
 
 fn Run.set_tolerance(edit self, tolerance: Tolerance) {
@@ -224,7 +212,7 @@ fn Run.add(edit self, name: Name, sprinkler: Sprinkler) {
   (flow, rate) = figures_at(sprinkler.flow, sprinkler.rate)
   planting = sprinkler.planting.name
   is_refused = @garden.heads.any(head => head.name == name.name)
-  expect @send("head {name.name} {decimal(flow)} {decimal(rate)} {planting}")
+  expect send(@process, "head {name.name} {decimal(flow)} {decimal(rate)} {planting}")
     == Reply { is_refused }
   if not is_refused {
     @garden.heads.push(Head { name: name.name, flow, rate, planting })
@@ -232,13 +220,13 @@ fn Run.add(edit self, name: Name, sprinkler: Sprinkler) {
 }
 
 fn Run.set_depth(edit self, depth: Int, planting: DepthName?) {
-  expect @send("depth {decimal(depth)} {planting?.name.upper_ascii() else ""}") == Reply {}
+  expect send(@process, "depth {decimal(depth)} {planting?.name.upper_ascii() else ""}") == Reply {}
   if planting is some(own) { @garden.own_depths[own.name] = depth } else { @garden.depth = depth }
 }
 
 fn Run.default_depth(edit self, planting: DepthName) {
   is_refused = not @garden.own_depths.has(planting.name)
-  expect @send("depth default {planting.name.upper_ascii()}") == Reply { is_refused }
+  expect send(@process, "depth default {planting.name.upper_ascii()}") == Reply { is_refused }
   @garden.own_depths =
     Map.of_pairs(@garden.own_depths.into_list().filter(pair => pair.0 != planting.name))
 }
@@ -290,7 +278,7 @@ fn Run.split(edit self, pick: Pick, zone: Int) {
 
 // Returns how many more heads the regrouping would place.
 fn Run.regroup(edit self) -> Int {
-  reply = @send("regroup")
+  reply = send(@process, "regroup")
   if reply == Reply { text: "No better grouping was found.\n" } { return 0 }
 
   after = with_moves(@garden, reply)
@@ -319,7 +307,7 @@ fn Run.regroup(edit self) -> Int {
 }
 
 fn Run.plan(edit self) {
-  reply = @send("plan")
+  reply = send(@process, "plan")
   var after = copy @garden
   for at, line in @look().text.lines() {
     if at > 0 { after.heads[at - 1].zone = zone_ending(line) }
@@ -349,7 +337,7 @@ fn Run.goes_ahead(self, reply: Reply, should_ask: Bool, question: Str, done: Str
 fn Run.save(edit self, given: Slot?) {
   // Each earlier line was refused just when the model said, and only a refusal writes there.
   implied = if @process.stderr().is_empty() { @last?.slot } else { none }
-  reply = @send("save {given?.name else ""}")
+  reply = send(@process, "save {given?.name else ""}")
   slot = given else implied else {
     expect reply == refused
     return
@@ -365,7 +353,7 @@ fn Run.save(edit self, given: Slot?) {
 }
 
 fn Run.open(edit self, slot: Slot) {
-  reply = @send("open {slot.name}")
+  reply = send(@process, "open {slot.name}")
   file = @files.get(slot) else {
     expect reply == refused
     return
@@ -403,7 +391,7 @@ fn Run.do_step(edit self, step: Step, answer: Answer) {
     :default_depth(planting) => @default_depth(planting)
     :regroup => _ = @regroup()
     :plan => @plan()
-    :stray_yes => expect @send("yes") == refused
+    :stray_yes => expect send(@process, "yes") == refused
     :file(:save(slot)) => @save(slot)
     :file(:open(slot)) => @open(slot)
     :file(:annotate(slot)) => @annotate(slot)
@@ -419,10 +407,10 @@ fn Run.do_step(edit self, step: Step, answer: Answer) {
 data Turn { step: Step, answer: Answer, prints_plan: Bool }
 
 // Starts a session with these heads, and takes the turns.
-fn check_session(heads: [Sprinkler], turns: [Turn]) {
-  scenarios.run(main.main, autostart: false, () => {
+fn check_against_model(heads: [Sprinkler], turns: [Turn]) {
+  with_tool(() => {
     var run = Run { process: start_command(""), garden: Garden { supply: 1000, valves: 3 } }
-    expect run.send("supply 10\nvalves 3") == Reply {}
+    expect send(run.process, "supply 10\nvalves 3") == Reply {}
     for at, sprinkler in heads { run.add(Name.all[at], sprinkler) }
 
     for turn in turns {
@@ -440,7 +428,7 @@ test "a session does just what the rules say" (
   more_turns: List<Turn>,
 ) with scenarios {
   plan = Turn { step: :plan, answer: :no, prints_plan: false }
-  check_session(first_heads, [plan] + first_turns[..] + more_turns)
+  check_against_model(first_heads, [plan] + first_turns[..] + more_turns)
 }
 
 // Random steps seldom mix a zone that has room to spare.
@@ -452,7 +440,7 @@ test "a session that begins by mixing a zone does just what the rules say" (
   pair = Planting.all.map(planting => Sprinkler { flow: 0, rate: 2, planting })
   step: Step = if is_pinned { :pin(:two(:a, :b), 1) } else { :move(:two(:a, :b), 1) }
   mix = Turn { step, answer: :no, prints_plan: true }
-  check_session(pair + other_heads[..], [mix] + turns[..])
+  check_against_model(pair + other_heads[..], [mix] + turns[..])
 }
 
 // Random steps seldom change a head in a zone that's full or has a pin.
@@ -467,7 +455,7 @@ test "a session that often changes heads does just what the rules say" (
     turns.push(turn)
   }
 
-  check_session(heads, turns)
+  check_against_model(heads, turns)
 }
 
 // Random steps seldom open a file that was saved.
@@ -483,5 +471,5 @@ test "a session that often saves and opens does just what the rules say" (
     }
   }
 
-  check_session(heads, turns)
+  check_against_model(heads, turns)
 }
