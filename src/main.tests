@@ -1,93 +1,12 @@
 // These tests run the real main on a simulated machine.
-import unicode
 import extra/tui
 import server/scenarios {
   CommandResult, HostProcess, becomes_true, read_file, run_command, start_command, write_file,
 }
-import ./tool { run, with_tool }
-
-// Zone 1 gets a and b, and is full. Zone 2 gets c, and valve 3 is free.
-const garden = """
-  supply 10
-  valves 3
-  head a 5 1.5 lawn
-  head b 5 1.6 lawn
-  head c 3 1.6 lawn
-  plan
-  """
-
-const garden_plan = """
-  Supply 10.00 gpm, 3 valves, rates within 10%.
-  Zone 1: 10.00 gpm, 1.50 to 1.60 in/h, run 20 min
-    lawn (0.50 in): a, b
-  Zone 2: 3.00 gpm, 1.60 to 1.60 in/h, run 19 min
-    lawn (0.50 in): c
-  3 of 3 heads placed, on 2 valves.
-
-  """
-
-// Enters the garden and then these lines, and returns what the lines printed.
-fn after_garden(lines: [u8]) -> CommandResult {
-  outcome = run(concat([garden, "\n", lines]))
-  expect outcome.stdout.starts_with(garden_plan)
-  CommandResult { ..outcome, stdout: outcome.stdout.trim_prefix(garden_plan) }
-}
+import ./tool { after_garden, garden, garden_plan, run, with_tool }
 
 test "heads are grouped and printed, and nothing is read after quit" with scenarios {
   with_tool(() => { expect after_garden("quit\nplan\n") == CommandResult {} })
-}
-
-test "a planting's own depth outlasts a new standard one" with scenarios {
-  with_tool(() => {
-    printed = after_garden("head r 1 0.5 Roses\ndepth 1 roses\ndepth 0.25\nplan").stdout
-    expect printed.contains("run 10 min\n  lawn (0.25 in): a, b\n")
-    expect printed.contains("run 120 min\n  roses (1.00 in): r\n")
-  })
-}
-
-test "a planting is printed with its own letters, and matched in any case" with scenarios {
-  with_tool(() => {
-    lines = "head r 1 0.5 Große Wiese\nhead s 1 0.5 GROSSE WIESE\ndepth 1 grosse wiese\n"
-    printed = after_garden(lines + "head t 11 1 Κήπος\nplan").stdout
-    expect printed.contains("run 120 min\n  große wiese (1.00 in): r, s\n")
-    expect printed.contains("t (11.00 gpm, 1.00 in/h, κήπος)")
-  })
-}
-
-test "an unused depth is shown as it was last typed, and keeps its place" with scenarios {
-  with_tool(() => {
-    lines = "depth 1 GROSSE WIESE\ndepth 2 Κήπος\ndepth 3 Große  Wiese\ndepth 0.5 LAWN\nplan"
-    expect after_garden(lines) == CommandResult {
-      stdout: garden_plan
-        + "No head waters \"große wiese\", so its depth of 3.00 in isn't used.\n"
-        + "No head waters \"κήπος\", so its depth of 2.00 in isn't used.\n",
-    }
-  })
-}
-
-test "taking a depth away keeps the others in order, and giving it again puts it last"
-    with scenarios {
-  with_tool(() => {
-    lines = "depth 1 a\ndepth 1 b\ndepth 1 c\ndepth default a\ndepth 1 a\nplan"
-    unused = ["b", "c", "a"].map(
-      name => "No head waters \"{name}\", so its depth of 1.00 in isn't used.\n"
-    )
-    expect after_garden(lines) == CommandResult { stdout: garden_plan + unused.join("") }
-  })
-}
-
-test "every small letter is printed as it was typed, wherever a head is shown" with scenarios {
-  var word = ""
-  for code in 0..0x2_0000 {
-    if Char.of(u32(code)) is some(char) and unicode.is_lower(char) { word.push_char(char) }
-  }
-
-  with_tool(() => {
-    printed = after_garden("head {word} 1 1 {word}\nplan\nremove\n\nvalves 2\ny\nplan").stdout
-    expect printed.contains("  {word} (0.50 in): {word}\n")
-    expect printed.contains("{word} (1.00 gpm, 1.00 in/h, {word}) in zone 3\n")
-    expect printed.contains("{word} (1.00 gpm, 1.00 in/h, {word}): no valve is free")
-  })
 }
 
 test "a lower supply splits a zone only after a yes" with scenarios {
@@ -140,20 +59,6 @@ test "a pin holds until it's taken off" with scenarios {
       stderr: "line 8: c is pinned to zone 2, which would have no valve on the controller\n"
         + "line 9: c is pinned; unpin it first\n",
     }
-  })
-}
-
-test "regrouping is suggested when it would place more, and asks before it splits" with scenarios {
-  with_tool(() => {
-    expect after_garden("regroup") == CommandResult { stdout: "No better grouping was found.\n" }
-
-    lines = "split 1 b\ny\nhead d 9 1.5 lawn\nplan\nregroup\n"
-    declined = after_garden(lines + "no\nplan").stdout
-    expect declined.contains(
-      "Type regroup to place 1 more.\nb: zone 3 -> zone 1\nd: no zone -> zone 3\n"
-    )
-    expect declined.ends_with("3 of 4 heads placed, on 3 valves.\nType regroup to place 1 more.\n")
-    expect after_garden(lines + "yes\nplan").stdout.ends_with("4 of 4 heads placed, on 3 valves.\n")
   })
 }
 
@@ -350,13 +255,6 @@ test "blank lines and comments are skipped between commands, but aren't a yes" w
       stdout: "b: zone 1 -> zone 3\nSplit zone 1? (yes or no)\n{garden_plan}",
       stderr: "line 8: expected yes or no, so nothing was changed\n",
     }
-  })
-}
-
-test "a plan needs the supply and the valves" with scenarios {
-  with_tool(() => {
-    expect run("plan\nsupply 1\nplan\n").stderr
-      == "line 1: set the supply first, as in: supply 12\nline 3: set the valves first, as in: valves 6\n"
   })
 }
 

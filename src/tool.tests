@@ -32,3 +32,30 @@ pub fn send(process: HostProcess, lines: Str) -> Reply {
   expect process.exit_code() is none
   Reply { text: process.stdout()[printed..], is_refused: process.stderr().size > errors }
 }
+
+// Zone 1 gets a and b, and is full. Zone 2 gets c, and valve 3 is free.
+pub const garden = """
+  supply 10
+  valves 3
+  head a 5 1.5 lawn
+  head b 5 1.6 lawn
+  head c 3 1.6 lawn
+  plan
+  """
+
+pub const garden_plan = """
+  Supply 10.00 gpm, 3 valves, rates within 10%.
+  Zone 1: 10.00 gpm, 1.50 to 1.60 in/h, run 20 min
+    lawn (0.50 in): a, b
+  Zone 2: 3.00 gpm, 1.60 to 1.60 in/h, run 19 min
+    lawn (0.50 in): c
+  3 of 3 heads placed, on 2 valves.
+
+  """
+
+// Enters the garden and then these lines, and returns what the lines printed.
+pub fn after_garden(lines: [u8]) -> CommandResult {
+  outcome = run(concat([garden, "\n", lines]))
+  expect outcome.stdout.starts_with(garden_plan)
+  CommandResult { ..outcome, stdout: outcome.stdout.trim_prefix(garden_plan) }
+}

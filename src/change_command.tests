@@ -1,4 +1,4 @@
-// Whole sessions that change a head's flow and rate.
+// Whole sessions in which `change` gives heads another flow and rate.
 import server/scenarios { CommandResult, write_file }
 import ./tool { check_session, run, with_tool }
 
