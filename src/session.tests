@@ -178,8 +178,8 @@ fn Run.conclude(edit self, reply: Reply, after: Garden, picked: [Text]) {
   @garden = after
 }
 
-// Checks a change against the model's, in which the displaced heads have no zone yet.
-fn Run.change(edit self, reply: Reply, expected: Garden?, picked: [Text] = []) {
+// Checks an edit against the model's, in which the displaced heads have no zone yet.
+fn Run.check_edit(edit self, reply: Reply, expected: Garden?, picked: [Text] = []) {
   fixed = expected else {
     expect reply == refused
     return
@@ -201,7 +201,7 @@ fn Run.change(edit self, reply: Reply, expected: Garden?, picked: [Text] = []) {
 }
 
 fn Run.set_limits(edit self, line: Str, garden: Garden) {
-  @change(send(@process, line), garden.rearranged())
+  @check_edit(send(@process, line), garden.rearranged())
 }
 
 fn Run.set_tolerance(edit self, tolerance: Tolerance) {
@@ -231,11 +231,11 @@ fn Run.default_depth(edit self, planting: DepthName) {
     Map.of_pairs(@garden.own_depths.into_list().filter(pair => pair.0 != planting.name))
 }
 
-fn Run.set_figures(edit self, pick: Pick, flow_level: Level, rate_level: Level) {
+fn Run.change(edit self, pick: Pick, flow_level: Level, rate_level: Level) {
   (flow, rate) = figures_at(flow_level, rate_level)
   line = "change HEADS to {decimal(flow)} {decimal(rate)}"
   (picked, reply) = @pick(line, "change", pick, @garden.heads) else return
-  @change(reply, @garden.with_figures(picked, flow, rate), picked)
+  @check_edit(reply, @garden.with_figures(picked, flow, rate), picked)
 }
 
 fn Run.remove(edit self, pick: Pick) {
@@ -247,20 +247,20 @@ fn Run.remove(edit self, pick: Pick) {
 fn Run.move(edit self, pick: Pick, zone: Int) {
   offered = @garden.heads.filter(head => not head.is_pinned and head.zone != zone)
   (picked, reply) = @pick("move HEADS to {zone}", "move to zone {zone}", pick, offered) else return
-  @change(reply, @garden.rearranged(picked, zone), picked)
+  @check_edit(reply, @garden.rearranged(picked, zone), picked)
 }
 
 fn Run.pin(edit self, pick: Pick, zone: Int) {
   offered = @garden.heads.filter(head => not (head.is_pinned and head.zone == zone))
   (picked, reply) = @pick("pin HEADS to {zone}", "pin to zone {zone}", pick, offered) else return
   moved = @garden.with_pins(picked, false).rearranged(picked, zone)
-  @change(reply, moved?.with_pins(picked, true), picked)
+  @check_edit(reply, moved?.with_pins(picked, true), picked)
 }
 
 fn Run.unpin(edit self, pick: Pick) {
   offered = @garden.heads.filter(head => head.is_pinned)
   (picked, reply) = @pick("unpin HEADS", "unpin", pick, offered) else return
-  @change(reply, @garden.with_pins(picked, false))
+  @check_edit(reply, @garden.with_pins(picked, false))
 }
 
 fn Run.split(edit self, pick: Pick, zone: Int) {
@@ -270,7 +270,7 @@ fn Run.split(edit self, pick: Pick, zone: Int) {
   is_part = picked.all(name => members.any(head => head.name == name))
     and members.any(head => not picked.has(head.name))
   if is_part and @garden.free_valve() is some(valve) {
-    @change(reply, @garden.rearranged(picked, valve), picked)
+    @check_edit(reply, @garden.rearranged(picked, valve), picked)
   } else {
     expect reply == refused
   }
@@ -376,7 +376,7 @@ fn Run.do_step(edit self, step: Step, answer: Answer) {
   @answer = answer
   match step {
     :add(name, sprinkler) => @add(name, sprinkler)
-    :change(pick, flow, rate) => @set_figures(pick, flow, rate)
+    :change(pick, flow, rate) => @change(pick, flow, rate)
     :remove(pick) => @remove(pick)
     :move(pick, zone) => @move(pick, zone)
     :pin(pick, zone) => @pin(pick, zone)
