@@ -76,3 +76,39 @@ test "a planting may have a number after a #, and a head's name may have any #" 
     """
   check_session(lines, printed)
 }
+
+test "a script and a file may have a byte-order mark, CR LF line ends and any letters"
+    with scenarios {
+  file = """
+    \u{feff}supply 10
+    valves 1
+    depth 1 grosse wiese
+    head été 2 0.5 Große Wiese
+    zone 1 été
+    end
+
+    """
+  lines = """
+    \u{feff}open hof
+    head ÉTÉ 1 1 lawn
+    head g2 1 0.5 GROSSE  WIESE
+    depth 2 Κήπος
+    plan
+    save copy
+    open copy
+
+    """
+  printed = """
+    Opened hof.zones.
+    Supply 10.00 gpm, 1 valve, rates within 10%.
+    Zone 1: 3.00 gpm, 0.50 to 0.50 in/h, run 120 min
+      große wiese (1.00 in): été, g2
+    2 of 2 heads placed, on 1 valve.
+    No head waters "κήπος", so its depth of 2.00 in isn't used.
+    Saved copy.zones.
+    Opened copy.zones.
+    """
+  errors: List<Text> = ["line 2: there's already a head named ÉTÉ"]
+  windows_file = file.replace("\n", "\r\n")
+  check_session(lines.replace("\n", "\r\n"), printed, errors, files: [("hof.zones", windows_file)])
+}
