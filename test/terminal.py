@@ -14,6 +14,7 @@ CTRL_C = "\x03"
 CTRL_D = "\x04"
 QUESTION = "Discard unsaved changes?"
 PATIENCE = 30  # seconds
+UP_TO_SPLIT = "supply 10\rvalves 200\rhead a 4 1 lawn\rhead b 4 1 lawn\rplan\rsplit 1 b\r"
 
 
 class Session:
@@ -89,28 +90,79 @@ def take_file(name):
     return text
 
 
-for term in ["xterm", "dumb"]:
-    # The lines after an answer all run, whether they come with the question or once it's shown.
-    up_to_split = "supply 10\rvalves 200\rhead a 4 1 lawn\rhead b 4 1 lawn\rplan\rsplit 1 b\r"
+def term_for(seed):
+    """Every fourth random session gets a terminal that can't draw menus."""
+    return "dumb" if seed % 4 == 3 else "xterm"
+
+
+def draw_script(rng):
+    """Returns lines that name their heads, and follow each question with its answer."""
+    script = "supply 10\nvalves 999\nsave g\n"
+    for n in range(1, rng.randint(2, 6)):
+        script += f"head a{n} 1 1 bed\nhead b{n}\t1 1 bed\nmove a{n} b{n} to {10 * n}\n"
+        script += rng.choice([
+            f"split {10 * n} b{n}\n" + rng.choice(["yes", "Y", "no", " n "]),
+            "open g\n" + rng.choice(["yes", "no"]),
+            "save other\nno",
+        ]) + "\n"
+        script += "".join(f"head é{n}-{i} 1 1 lawn\n" for i in range(rng.choice([0, 2, 300])))
+    return script + "save last\n"
+
+
+def lines_pasted_with_a_question_all_run(term):
     with Session(term) as session:
         fronts = "".join(f"head front{n} 1.85 1.6 lawn\r" for n in range(1, 201))
-        session.press(f"{up_to_split}yes\r{fronts}plan\rsave g\r", "Saved g.zones.")
+        session.press(f"{UP_TO_SPLIT}yes\r{fronts}plan\rsave g\r", "Saved g.zones.")
         assert b"202 of 202 heads placed" in session.shown and b"error" not in session.shown
         assert take_file("g.zones").count("head ") == 202
 
+
+def lines_pasted_once_a_question_is_shown_all_run(term):
     with Session(term) as session:
-        session.press(up_to_split, "Split zone 1?")
+        session.press(UP_TO_SPLIT, "Split zone 1?")
         session.press("yes\rhead c 1 1 lawn\rhead d 1 1 lawn\rsave g\r", "Saved g.zones.")
         session.press("plan\r", "4 of 4 heads placed")
         assert take_file("g.zones").count("head ") == 4
 
-    # So do those that come with the keys for a list. A command isn't taken for an answer in silence.
+
+def lines_that_come_with_the_keys_for_a_list_are_run_or_reported(term):
+    """The first plan is taken for the answer to quit's question, but not in silence."""
     with Session(term) as session:
-        session.press(up_to_split.replace("split 1 b", "split 1"), "b (4.00 gpm")
+        session.press(UP_TO_SPLIT.replace("split 1 b", "split 1"), "b (4.00 gpm")
         pick = "1\r" if term == "dumb" else " \r"
         session.press(f"{pick}yes\rquit\rplan\rplan\r", "error: expected yes or no", "on 2 valves")
 
-    # Ctrl-C drops a half-typed line and asks. At the question it declines, as it does at a list.
+
+def a_paste_in_any_pieces_leaves_the_design_that_a_pipe_does(seed):
+    rng = random.Random(seed)
+    script = draw_script(rng)
+    open("other.zones", "w").close()
+    subprocess.run([os.environ["PROGRAM"]], input=script.encode(), capture_output=True, check=True)
+    piped = take_file("g.zones"), take_file("last.zones")
+
+    answers = [at + 1 for at in range(len(script)) if script.startswith(("\nyes", "\nno"), at)]
+    cuts = rng.sample(range(len(script)), rng.randrange(4)) + answers[:rng.randrange(3)]
+    ends = sorted({0, *cuts})
+    with Session(term_for(seed)) as session:
+        for start, end in zip(ends, ends[1:]):
+            session.paste(script[start:end])
+            time.sleep(rng.choice([0, 0.002, 0.1]))
+        session.paste(script[ends[-1]:], "Saved last.zones.")
+        assert (take_file("g.zones"), take_file("last.zones")) == piped, seed
+
+
+def a_long_line_is_run_whole_or_reported(size):
+    """The terminal keeps only 4,095 bytes of a line."""
+    with Session("xterm") as session:
+        line = "remove a".ljust(size - 2) + "b1"
+        session.paste(f"head a 1 1 x\nhead b 1 1 x\nhead b1 1 1 x\n{line}\nsave g\n", "Saved g")
+        is_refused = b"error: " in session.shown
+        left = [row.split()[1] for row in take_file("g.zones").splitlines() if "head" in row]
+        assert left == (["a", "b", "b1"] if is_refused else ["b"]), (size, left)
+        assert is_refused == (size >= 4095), size
+
+
+def ctrl_c_drops_a_half_typed_line_and_declines_a_question_or_a_list(term):
     with Session(term) as session:
         for half_typed in ["", "supply 2", "yes"]:
             session.press(half_typed, half_typed)
@@ -123,12 +175,15 @@ for term in ["xterm", "dumb"]:
         session.press("supply 2" + CTRL_C)
         assert session.exit_code() == 0
 
+
+def ctrl_c_stops_after_a_yes(term):
     with Session(term) as session:
         session.ask(CTRL_C, term)
         session.press("yes\r")
         assert session.exit_code() == 0
 
-    # Only a yes stops, however often Ctrl-D is pressed.
+
+def ctrl_d_stops_only_after_a_yes_however_often_it_is_pressed(term):
     with Session(term) as session:
         session.ask(CTRL_D, term)
         session.press("no\r", "Nothing was changed.", "> ")
@@ -139,7 +194,8 @@ for term in ["xterm", "dumb"]:
         session.press("yes\r")
         assert session.exit_code() == 0
 
-    # After a no, the design is still there to save, and then there's nothing to ask.
+
+def after_a_no_the_design_can_be_saved_and_ctrl_d_stops_at_once(term):
     with Session(term) as session:
         session.ask(CTRL_D, term)
         session.press("n\r", "Nothing was changed.", "> ")
@@ -148,21 +204,11 @@ for term in ["xterm", "dumb"]:
         assert session.exit_code() == 0
         assert open(f"{term}.zones").read().startswith("supply 1.00\n")
 
-    # A hang-up ends the session, even during the question. If the signal is ignored, it ends as it
-    # does for any input that can't be read.
-    for on_hangup, exit_code in [(signal.SIG_DFL, -signal.SIGHUP), (signal.SIG_IGN, 2)]:
-        for keys in ["", "quit\r", CTRL_D]:
-            with Session(term, on_hangup) as session:
-                if keys:
-                    session.ask(keys, term)
-                os.close(session.keyboard)
-                assert session.exit_code() == exit_code, (term, on_hangup, keys)
 
-# Without a yes, no run of keys loses the design, however fast they come and whatever is waiting for
-# them. A y that Enter doesn't follow isn't a yes.
-for seed in range(24):
+def no_run_of_keys_loses_the_design_without_a_yes(seed):
+    """That holds however fast they come, and a y that Enter doesn't follow isn't a yes."""
     rng = random.Random(seed)
-    with Session("dumb" if seed % 4 == 3 else "xterm") as session:
+    with Session(term_for(seed)) as session:
         session.press("head a 1 1 lawn\r", "> ")
         others = rng.sample([CTRL_D, CTRL_D * 2, "y", "quit\r", "remove\r"], rng.randrange(6))
         for _ in range(300):
@@ -184,64 +230,59 @@ for seed in range(24):
         session.press("save g\r", "Saved g.zones.")
         assert "head a " in take_file("g.zones"), seed
 
-# Nor does a Ctrl-C that comes just as a menu opens or closes.
-with Session("xterm") as session:
-    rng = random.Random(0)
-    session.press("head a 1 1 lawn\r", "> ")
-    for _ in range(20000):
-        session.press(rng.choice([CTRL_C, "remove\r"]))
-        time.sleep(rng.random() / 5000)
-    session.settle()
-    assert session.process.poll() is None
 
-# In a pipeline such as `zones | tee log`, Ctrl-C also ends the program that reads the output.
-reader, writer = os.pipe()
-with Session("xterm", stdout=writer) as session:
-    os.close(reader)
-    session.ask(CTRL_C, "xterm")
-    session.press("no\r", "Nothing was changed.", "> ")
-    session.press("save g\r", "Saved g.zones.")
-    assert take_file("g.zones").startswith("supply 1.00\n")
-
-
-def draw_script(rng):
-    """Returns lines that name their heads, and follow each question with its answer."""
-    script = "supply 10\nvalves 999\nsave g\n"
-    for n in range(1, rng.randint(2, 6)):
-        script += f"head a{n} 1 1 bed\nhead b{n}\t1 1 bed\nmove a{n} b{n} to {10 * n}\n"
-        script += rng.choice([
-            f"split {10 * n} b{n}\n" + rng.choice(["yes", "Y", "no", " n "]),
-            "open g\n" + rng.choice(["yes", "no"]),
-            "save other\nno",
-        ]) + "\n"
-        script += "".join(f"head é{n}-{i} 1 1 lawn\n" for i in range(rng.choice([0, 2, 300])))
-    return script + "save last\n"
-
-
-# However a paste is cut into pieces, it leaves the design that it leaves when it's piped.
-open("other.zones", "w").close()
-for seed in range(40):
-    rng = random.Random(seed)
-    script = draw_script(rng)
-    subprocess.run([os.environ["PROGRAM"]], input=script.encode(), capture_output=True, check=True)
-    piped = take_file("g.zones"), take_file("last.zones")
-
-    answers = [at + 1 for at in range(len(script)) if script.startswith(("\nyes", "\nno"), at)]
-    cuts = rng.sample(range(len(script)), rng.randrange(4)) + answers[:rng.randrange(3)]
-    ends = sorted({0, *cuts})
-    with Session("dumb" if seed % 4 == 3 else "xterm") as session:
-        for start, end in zip(ends, ends[1:]):
-            session.paste(script[start:end])
-            time.sleep(rng.choice([0, 0.002, 0.1]))
-        session.paste(script[ends[-1]:], "Saved last.zones.")
-        assert (take_file("g.zones"), take_file("last.zones")) == piped, seed
-
-# A line of any length is run whole or reported. The terminal keeps only 4,095 bytes of one.
-for size in [4094, 4095, 4096, 4097, 20000]:
+def ctrl_c_just_as_a_menu_opens_or_closes_does_not_end_the_session():
     with Session("xterm") as session:
-        line = "remove a".ljust(size - 2) + "b1"
-        session.paste(f"head a 1 1 x\nhead b 1 1 x\nhead b1 1 1 x\n{line}\nsave g\n", "Saved g")
-        is_refused = b"error: " in session.shown
-        left = [row.split()[1] for row in take_file("g.zones").splitlines() if "head" in row]
-        assert left == (["a", "b", "b1"] if is_refused else ["b"]), (size, left)
-        assert is_refused == (size >= 4095), size
+        rng = random.Random(0)
+        session.press("head a 1 1 lawn\r", "> ")
+        for _ in range(20000):
+            session.press(rng.choice([CTRL_C, "remove\r"]))
+            time.sleep(rng.random() / 5000)
+        session.settle()
+        assert session.process.poll() is None
+
+
+def the_session_outlives_the_program_that_reads_its_output():
+    """In a pipeline such as `zones | tee log`, Ctrl-C ends that program too."""
+    reader, writer = os.pipe()
+    with Session("xterm", stdout=writer) as session:
+        os.close(reader)
+        session.ask(CTRL_C, "xterm")
+        session.press("no\r", "Nothing was changed.", "> ")
+        session.press("save g\r", "Saved g.zones.")
+        assert take_file("g.zones").startswith("supply 1.00\n")
+
+
+def a_hang_up_ends_the_session_even_during_a_question(term):
+    """If the signal is ignored, it ends as it does for any input that can't be read."""
+    for on_hangup, exit_code in [(signal.SIG_DFL, -signal.SIGHUP), (signal.SIG_IGN, 2)]:
+        for keys in ["", "quit\r", CTRL_D]:
+            with Session(term, on_hangup) as session:
+                if keys:
+                    session.ask(keys, term)
+                os.close(session.keyboard)
+                assert session.exit_code() == exit_code, (term, on_hangup, keys)
+
+
+def main():
+    for term in ["xterm", "dumb"]:
+        lines_pasted_with_a_question_all_run(term)
+        lines_pasted_once_a_question_is_shown_all_run(term)
+        lines_that_come_with_the_keys_for_a_list_are_run_or_reported(term)
+        ctrl_c_drops_a_half_typed_line_and_declines_a_question_or_a_list(term)
+        ctrl_c_stops_after_a_yes(term)
+        ctrl_d_stops_only_after_a_yes_however_often_it_is_pressed(term)
+        after_a_no_the_design_can_be_saved_and_ctrl_d_stops_at_once(term)
+        a_hang_up_ends_the_session_even_during_a_question(term)
+
+    for seed in range(40):
+        a_paste_in_any_pieces_leaves_the_design_that_a_pipe_does(seed)
+    for size in [4094, 4095, 4096, 4097, 20000]:
+        a_long_line_is_run_whole_or_reported(size)
+    for seed in range(24):
+        no_run_of_keys_loses_the_design_without_a_yes(seed)
+    ctrl_c_just_as_a_menu_opens_or_closes_does_not_end_the_session()
+    the_session_outlives_the_program_that_reads_its_output()
+
+
+main()
