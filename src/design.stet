@@ -5,7 +5,7 @@ import ./dialog { Dialog }
 import ./limits { Limits }
 import ./placing
 import ./plan { Entry, Head, Plan, has_same_heads, keeps_other_pins, mixes_nothing }
-import ./regrouping
+import ./planning
 import ./report
 import ./splits { splits_nothing }
 
@@ -70,11 +70,11 @@ pub fn Design.remove(edit self, picked: [Size]) {
   }
 }
 
-pub fn Design.place_all(edit self) {
+pub fn Design.complete_plan(edit self) {
   claim placing.only_places(old @plan, @plan) and mixes_nothing(old @plan, @plan)
   claim every entry in @plan.entries { placing.is_settled(@plan, entry) }
 
-  regrouping.complete(edit @plan)
+  planning.complete(edit @plan)
 }
 
 // Gives the heads their first zones. None has one yet, so this can't split a zone.

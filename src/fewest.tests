@@ -82,7 +82,7 @@ fn planned(valves: Int, heads: [Head]) -> Plan {
   var design = Design.new()
   for each_head in heads { design.add(each_head) }
   design.start_with(plan_of(limits_with(valves), heads.map(each_head => (each_head, 0))))
-  design.place_all()
+  design.complete_plan()
   design.plan
 }
 

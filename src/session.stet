@@ -325,7 +325,7 @@ fn Session.show_plan(edit self) {
   }
 
   @check_limits_are_set()
-  @design.place_all()
+  @design.complete_plan()
   @dialog.say(report.describe_plan(@design.plan, @depths))
   for own in @depths.unused(@design.plan) { @dialog.say(report.describe_unused(own)) }
 
