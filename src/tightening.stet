@@ -60,20 +60,7 @@ fn Grouping.apply(self, before: Plan, edit plan: Plan) {
   claim moves_only(old plan, plan, @members)
 
   for index in @members { plan.lift(index) }
-
-  var without_valve = List<List<Size>>()
-  for group in @groups {
-    invariant moves_only(old plan, plan, @members)
-    invariant placing.are_groups_of(old plan, without_valve, @members)
-
-    if numbering.former_valve(before, plan, group) is some(valve) {
-      placing.put_all(edit plan, group, valve)
-    } else {
-      without_valve.push(group)
-    }
-  }
-
-  placing.open_zones(edit plan, without_valve)
+  numbering.give_valves(before, edit plan, @groups)
 }
 
 // Applies those that better the plan. Returns whether any did.
