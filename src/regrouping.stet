@@ -55,35 +55,68 @@ pub spec fn improves(before: Plan, after: Plan) -> Bool {
 
 fn cost(plan: Plan) -> (Int, Int) { (plan.unplaced_count(), plan.zones().size) }
 
-fn is_better(before: Plan, after: Plan) -> Bool {
-  (cost(after), valves_taken(after)) < (cost(before), valves_taken(before))
+// Whether `after` places more heads, or as many on fewer valves.
+fn is_cheaper(before: Plan, after: Plan) -> Bool { cost(after) < cost(before) }
+
+// Whether it costs the same, with fewer plantings sharing the valves.
+fn shares_less(before: Plan, after: Plan) -> Bool {
+  cost(after) == cost(before) and valves_taken(after) < valves_taken(before)
 }
 
-// Returns a plan that improves on this one, if it finds one.
+fn if_improved(before: Plan, take after: Plan) -> Plan? {
+  claim result == if improves(before, after) { after } else { none }
+
+  if is_cheaper(before, after) or shares_less(before, after) { after } else { none }
+}
+
+// What `regroup` may offer in place of a plan.
+spec fn is_candidate(before: Plan, after: Plan) -> Bool {
+  after.limits == before.limits
+    and keeps_pins(before, after)
+    and mixes_nothing(before, after)
+    and improves(before, after)
+}
+
+// Groups all the unpinned heads as `plan` would if they were new.
+fn regroup_whole(plan: Plan) -> Plan? {
+  claim if result is some(after) { is_candidate(plan, after) }
+
+  var whole = starting_point(plan), fresh = copy whole
+  planning.complete(edit fresh)
+  numbering.copy_zones(plan, fresh, edit whole)
+  if_improved(plan, whole)
+}
+
+// Regroups just the plantings that gain by their best groupings, and places what else it can. The
+// others keep their zones, which the designer may have grouped better than the search can, or mixed
+// to save valves.
+fn regroup_part(plan: Plan) -> Plan? {
+  claim if result is some(after) { is_candidate(plan, after) }
+
+  var part = try tightening.tightened(plan, pins_only(plan))
+  placing.place_all(edit part)
+  if_improved(plan, part)
+}
+
+// Returns a plan that improves on this one, if it finds one. There are two candidates, and the
+// first arm that matches picks the winner.
 pub fn regroup(plan: Plan) -> Plan? {
   claim if result is some(after) { after.limits == plan.limits and keeps_pins(plan, after) }
   claim if result is some(after) { mixes_nothing(plan, after) }
   claim if result is some(after) { improves(plan, after) }
 
-  var after = starting_point(plan), fresh = copy after
-  planning.complete(edit fresh)
-  numbering.copy_zones(plan, fresh, edit after)
+  match (regroup_whole(plan), regroup_part(plan)) {
+    // Placing heads matters most.
+    (some(whole), some(part)) if part.unplaced_count() < whole.unplaced_count() => part
 
-  // The designer may have grouped some heads better than the search can, or saved valves by mixing.
-  // That mustn't keep another planting from its best grouping.
-  pins = pins_only(plan)
-  is_cheaper = cost(after) < cost(plan)
-  if tightening.tightened(plan, pins) is some(partly) {
-    var filled = partly
-    placing.place_all(edit filled)
-    if not is_cheaper or filled.unplaced_count() < after.unplaced_count() {
-      return if is_better(plan, filled) { filled } else { none }
-    }
+    // It's worth moving any head to place another, or to free a valve.
+    (some(whole), _) if is_cheaper(plan, whole) => whole
+
+    // Short of that, only the plantings that gain are disturbed.
+    (_, some(part)) => part
+
+    // Plantings that share their valves may only be able to take fewer if they move together.
+    (some(whole), none) if tightening.has_loose_planting(plan, pins_only(plan)) => whole
+    else => none
   }
-
-  if is_cheaper { return after }
-
-  // Plantings that share their valves may only be able to take fewer if they move together.
-  is_due = is_better(plan, after) and tightening.has_loose_planting(plan, pins)
-  if is_due { after } else { none }
 }
