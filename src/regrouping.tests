@@ -73,3 +73,19 @@ test "two plantings that share two valves get one each" {
   heads = [(head("a", 1), 1), (rose, 1), (head("b", 1), 2), (rose, 2)]
   expect regrouped_zones(plan_of(small, heads)) == [1, 2, 1, 2]
 }
+
+test "a mixed zone is left alone if that places more heads than regrouping them all would" {
+  mixed = [(head("rose", 1, 1, "roses"), 1), (head("vine", 1, 1, "vines"), 1)]
+  lawn = [(head("a", 5), 2), (head("b", 5), 3)]
+  herbs = List.filled(3, (head("herb", 1, 1, "herbs"), 0))
+  expect regrouped_zones(plan_of(small, mixed[..] + lawn[..] + herbs)) == [1, 1, 3, 3, 2, 2, 2]
+}
+
+test "a planting that has a pin isn't moved just so that fewer plantings share a valve" {
+  rose = head("rose", 1, 1, "roses")
+  var plan = plan_of(small, [(head("a", 1), 1), (rose, 1), (rose, 2)])
+  expect regrouped_zones(plan) == [1, 2, 2]
+
+  plan.set_pinned(2, true)
+  expect regrouped_zones(plan) is none
+}
