@@ -1,11 +1,9 @@
 // Reads the commands that the designer types. Every number's range is checked here.
 import unicode
 import ./limits { Amount, Flow, NonNegative, Positive, Rate, Tolerance, ValveCount }
+import ./mistakes { Mistake }
 import ./plan { Head, Zone }
 import ./watering { Depth, OwnDepth }
-
-// A line that can't be carried out. It has changed nothing.
-pub data Mistake { message: Text }
 
 // With no names, a command asks the designer to pick heads from a list.
 pub type Command =

@@ -1,8 +1,8 @@
 // Holds the plan in force. No other module can replace it, so each split has to get past `adopt`.
 import unicode
-import ./commands { Mistake }
 import ./dialog { Dialog }
 import ./limits { Limits }
+import ./mistakes { Mistake }
 import ./placing
 import ./plan { Entry, Head, Plan, has_same_heads, keeps_other_pins, mixes_nothing }
 import ./planning

@@ -1,8 +1,9 @@
 // The text of a .zones file, which the designer may edit.
 import ./changes
-import ./commands { Mistake }
+import ./commands
 import ./design { Design, is_named }
 import ./limits { Limits }
+import ./mistakes { Mistake }
 import ./plan { Entry, Head, Plan, Zone, has_same_heads }
 import ./report
 import ./watering { Depths }

@@ -5,8 +5,9 @@ import screen_io
 import system
 import terminal
 import extra/prompt
-import ./commands { Mistake }
+import ./commands
 import ./keyboard { Keyboard, SparingCtrlC }
+import ./mistakes { Mistake }
 
 // `is_typed` is whether the input is a terminal, and not a file or a pipe.
 pub type Dialog {

@@ -4,7 +4,7 @@ import sockets { SignalQueue }
 import system
 import tasks
 import unix
-import ./commands { Mistake }
+import ./mistakes { Mistake }
 
 // The terminal usually acts on these keys itself. But those that were typed while a menu had it
 // arrive as bytes.

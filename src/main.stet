@@ -5,9 +5,9 @@ import cli
 import io
 import sockets
 import unix
-import ./commands { Mistake }
 import ./dialog { Dialog }
 import ./keyboard { Keyboard }
+import ./mistakes { Mistake }
 import ./saving { Archive }
 import ./session { Session }
 

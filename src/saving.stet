@@ -2,10 +2,10 @@
 // module may use files.
 import file_changes { Snapshot }
 import io
-import ./commands { Mistake }
 import ./design { Design }
 import ./design_file
 import ./dialog { Dialog }
+import ./mistakes { Mistake }
 import ./plan { Plan }
 import ./watering { Depths }
 

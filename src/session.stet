@@ -1,11 +1,12 @@
 // Carries out the designer's commands.
 import screen_io
 import ./changes
-import ./commands { Command, Mistake }
+import ./commands { Command }
 import ./design { Design }
 import ./design_file
 import ./dialog { Dialog }
 import ./limits { Flow, Limits, Rate }
+import ./mistakes { Mistake }
 import ./placing
 import ./plan { Entry, Plan, Zone, is_in_mixed_zone, keeps_pins, mixes_nothing }
 import ./regrouping

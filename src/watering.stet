@@ -1,6 +1,6 @@
 // How long each zone has to run.
-import ./commands { Mistake }
 import ./limits { Positive }
+import ./mistakes { Mistake }
 import ./plan { Head, Plan, Zone }
 
 pub type Depth = Positive  // inches
