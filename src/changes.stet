@@ -143,7 +143,7 @@ pub fn with_limits(plan: Plan, limits: Limits) -> Plan {
   }
 
   restore(plan, edit after, [])
-  proof met_limits_move_nothing(plan, after, [])
+  proof nothing_moves_if_all_fit(plan, after, [])
   after
 }
 
@@ -400,6 +400,6 @@ pub fn with_figures(plan: Plan, picked: [Size], flow: Flow, rate: Rate) -> Plan 
   }
 
   restore(plan, edit after, picked)
-  proof met_limits_move_nothing(plan, after, picked)
+  proof nothing_moves_if_all_fit(plan, after, picked)
   after
 }

@@ -137,7 +137,7 @@ proof fn no_plan_has(plan: Plan, index: Size, zone: Zone) {
 }
 
 // If some plan has the picked heads as they are now and the rest as they were, no head was moved.
-proof fn met_limits_move_nothing(before: Plan, after: Plan, picked: [Size]) {
+proof fn nothing_moves_if_all_fit(before: Plan, after: Plan, picked: [Size]) {
   require keeps_other_pins(before, after, picked) and moves_only_misfits(before, after, picked)
   claim every other: Plan {
     if other.limits == after.limits
