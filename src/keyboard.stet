@@ -1,5 +1,4 @@
 // Reads the lines that the designer types at a terminal, where Ctrl-C mustn't end the program.
-import screen_io { Interrupted }
 import sockets { SignalQueue }
 import system
 import tasks
@@ -37,44 +36,43 @@ fn Keyboard.wait_for_keys(edit self) {
   }
 }
 
-fn show(text: Str) {
-  if Terminal.is_terminal(:error) or not Terminal.is_terminal(:output) {
-    _ = Stderr.write(text)
-  } else {
-    Stdout.write(text)
-  }
+// The key that ended a line.
+pub type Ending = enter | ctrl_c | ctrl_d
+
+fn ending_for(key: u8) -> Ending? {
+  if key == '\n' or key == enter { return :enter }
+  if key == ctrl_c { return :ctrl_c }
+  if key == ctrl_d { :ctrl_d } else { none }
 }
 
-// Returns what's typed up to the next key that ends a line, and that key.
-fn Keyboard.read_to_line_end(edit self) -> (List<u8>, u8) {
-  var line = List<u8>()
-  loop {
-    while @unread.pop_front() is some(key) {
-      if ['\n', enter, ctrl_c, ctrl_d].has(key) { return (line, key) }
-      line.push(key)
-    }
+pub type TypedLine { keys: List<u8>, pub readonly ending: Ending }
 
-    @wait_for_keys()
-  }
-}
+pub fn TypedLine.is_empty(self) -> Bool { @keys.is_empty() }
 
-// Returns a line, or none at Ctrl-D. If part of a line came first, Ctrl-D ends it, unless it
-// `needs_enter`. Ctrl-C drops the line, and fails with Interrupted.
-pub fn Keyboard.read_line(edit self, label: Str, needs_enter: Bool) -> List<u8>? {
-  show(label)
-  (line, key) = @read_to_line_end()
-  if key == ctrl_c or key == ctrl_d { show("\n") }
-  if key == ctrl_c { fail Interrupted {} }
-  if key == ctrl_d and (needs_enter or line.is_empty()) { return none }
-
-  if line.size >= cut_line_bytes {
-    start = line[..20].trim_partial_char().utf8_lossy()
+// Refuses a line that the terminal may have cut short.
+pub fn TypedLine.bytes(self) -> List<u8> {
+  if @keys.size >= cut_line_bytes {
+    start = @keys[..20].trim_partial_char().utf8_lossy()
     fail Mistake {
       message: "the line \"{start}...\" is too long for a terminal; shorten it, or pipe it in",
     }
   }
 
-  line.strip_prefix("\u{feff}") else line
+  // Text that's pasted from a file may begin with a byte-order mark. io.read_stdin_line drops that
+  // from a piped line, and a paste has to do what a pipe does.
+  @keys.strip_prefix("\u{feff}") else @keys
+}
+
+pub fn Keyboard.read_line(edit self) -> TypedLine {
+  var keys = List<u8>()
+  loop {
+    while @unread.pop_front() is some(key) {
+      if ending_for(key) is some(ending) { return TypedLine { keys, ending } }
+      keys.push(key)
+    }
+
+    @wait_for_keys()
+  }
 }
 
 // While a menu is drawn, Ctrl-C is a plain key. But it's a signal just before and after, which

@@ -5,7 +5,7 @@ import cli
 import io
 import sockets
 import unix
-import ./dialog { Dialog }
+import ./dialog { Dialog, detect_mode }
 import ./keyboard { Keyboard }
 import ./mistakes { Mistake }
 import ./saving { Archive }
@@ -21,19 +21,19 @@ Options is cli.Cli
 fn converse(dialog: Dialog) -> u8 {
   // Once a script has gone wrong, it writes only to a file that it names.
   claim before Archive.save(_, name, _, _, _) {
-    name is not none or dialog.is_typed or Session.step never failed
+    name is not none or dialog.mode.is_typed or Session.step never failed
   }
 
   var session = Session.new(dialog)
-  if dialog.is_typed {
+  if dialog.mode.is_typed {
     io.print_error("Irrigation zone planner. Type help for commands.")
   }
 
   loop {
-    invariant dialog.is_typed or session.has_gone_wrong or Session.step never failed
+    invariant dialog.mode.is_typed or session.has_gone_wrong or Session.step never failed
 
     goes_on = session.step() catch Mistake(mistake) {
-      if dialog.is_typed {
+      if dialog.mode.is_typed {
         io.print_error("error: {mistake.message}")
       } else {
         io.print_error("line {session.dialog.line_number}: {mistake.message}")
@@ -53,10 +53,10 @@ fn main() -> u8 {
   _ = cli.read<Options>("zones") catch e { return cli.report(e) }
 
   // Ctrl-C is caught for the whole of a typed session, so there's no moment at which it ends one.
-  is_typed = Terminal.is_terminal(:input)
-  caught: List<unix.SignalKind> = if is_typed { [:int] } else { [] }
+  mode = detect_mode()
+  caught: List<unix.SignalKind> = if mode.is_typed { [:int] } else { [] }
   sockets.receive_signals(caught, interrupts => {
-    converse(Dialog.new(is_typed, Keyboard.new(interrupts)))
+    converse(Dialog.new(mode, Keyboard.new(interrupts)))
   }) catch e {
     io.report(2, "zones: {e}")
   }

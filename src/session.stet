@@ -129,7 +129,7 @@ pub fn Session.step(edit self) -> Bool {
   }
 
   // A designer who types doesn't lose unsaved changes by stopping, unless they say yes.
-  claim if succeeds and not result and @dialog.is_typed { is_saved_or_given_up(self) }
+  claim if succeeds and not result and @dialog.mode.is_typed { is_saved_or_given_up(self) }
   claim never uses files except [files.read, Archive.save]
   claim before Archive.save(_, name, _, _, _) { name is not none or not old @has_gone_wrong }
 
@@ -146,7 +146,7 @@ pub fn Session.step(edit self) -> Bool {
 
 // Only a designer who types is asked about unsaved changes.
 fn Session.may_stop(edit self) -> Bool {
-  not @dialog.is_typed or @archive.may_discard(@design.plan, @depths, edit @dialog)
+  not @dialog.mode.is_typed or @archive.may_discard(@design.plan, @depths, edit @dialog)
 }
 
 spec fn names_in(command: Command) -> [Text]? {
