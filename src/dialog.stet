@@ -84,7 +84,7 @@ fn Dialog.read_typed(edit self, label: Str, needs_enter: Bool) -> List<u8>? {
 
 // Returns none at the end of the input, and fails with Interrupted at Ctrl-C. Only a designer who
 // types sees the label.
-pub fn Dialog.read_line(edit self, label: Str = "> ", needs_enter: Bool = false) -> Text? {
+fn Dialog.read_line(edit self, label: Str = "> ", needs_enter: Bool = false) -> Text? {
   bytes = try if @mode.is_typed {
     @read_typed(label, needs_enter)
   } else {
@@ -93,6 +93,11 @@ pub fn Dialog.read_line(edit self, label: Str = "> ", needs_enter: Bool = false)
 
   @line_number += 1
   commands.decode(bytes)
+}
+
+// Returns none at the end of the input, and at Ctrl-C, which acts as Ctrl-D does.
+pub fn Dialog.read_command(edit self) -> Text? {
+  @read_line() catch screen_io.Interrupted(_) { none }
 }
 
 // Ctrl-C means no.

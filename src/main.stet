@@ -32,7 +32,7 @@ fn converse(dialog: Dialog) -> u8 {
   loop {
     invariant dialog.mode.is_typed or session.has_gone_wrong or Session.step never failed
 
-    goes_on = session.step() catch Mistake(mistake) {
+    next = session.step() catch Mistake(mistake) {
       if dialog.mode.is_typed {
         io.print_error("error: {mistake.message}")
       } else {
@@ -40,10 +40,10 @@ fn converse(dialog: Dialog) -> u8 {
         session.has_gone_wrong = true
       }
 
-      true
+      :go_on
     }
 
-    if not goes_on {
+    if next is :stop {
       return if session.has_gone_wrong { 1 } else { 0 }
     }
   }

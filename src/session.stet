@@ -1,5 +1,4 @@
 // Carries out the designer's commands.
-import screen_io
 import ./changes
 import ./commands { Command }
 import ./design { Design }
@@ -100,8 +99,10 @@ spec fn asks_before_splitting(before: Plan, after: Plan) -> Bool {
     }
 }
 
-// Reads a line and does what it says. Returns false when it's time to stop.
-pub fn Session.step(edit self) -> Bool {
+pub type Next = go_on | stop
+
+// Reads a line and does what it says.
+pub fn Session.step(edit self) -> Next {
   claim before commands.parse(text) { last Dialog.read_line returned some(line) and line == text }
   claim before Session.run(_, command) {
     last commands.parse returned some(parsed) and parsed == command
@@ -129,24 +130,25 @@ pub fn Session.step(edit self) -> Bool {
   }
 
   // A designer who types doesn't lose unsaved changes by stopping, unless they say yes.
-  claim if succeeds and not result and @dialog.mode.is_typed { is_saved_or_given_up(self) }
+  claim if succeeds and result is :stop and @dialog.mode.is_typed { is_saved_or_given_up(self) }
   claim never uses files except [files.read, Archive.save]
   claim before Archive.save(_, name, _, _, _) { name is not none or not old @has_gone_wrong }
 
-  line = (@dialog.read_line() catch screen_io.Interrupted(_) { none }) else return not @may_stop()
-  command = commands.parse(line) else return true
+  line = @dialog.read_command() else return @try_to_stop()
+  command = commands.parse(line) else return :go_on
   {
     @run(command) catch NothingPicked(_) { @dialog.say("No heads were picked.") }
   } catch changes.Refusal(refusal) {
     fail Mistake { message: report.describe_refusal(refusal) }
   }
 
-  command is not :quit or not @may_stop()
+  if command is :quit { @try_to_stop() } else { :go_on }
 }
 
 // Only a designer who types is asked about unsaved changes.
-fn Session.may_stop(edit self) -> Bool {
-  not @dialog.mode.is_typed or @archive.may_discard(@design.plan, @depths, edit @dialog)
+fn Session.try_to_stop(edit self) -> Next {
+  if not @dialog.mode.is_typed { return :stop }
+  if @archive.may_discard(@design.plan, @depths, edit @dialog) { :stop } else { :go_on }
 }
 
 spec fn names_in(command: Command) -> [Text]? {
