@@ -21,7 +21,14 @@ pub fn detect_mode() -> Mode {
   if Env.get("TERM") == "dumb" { :plain } else { :screen }
 }
 
-pub type Dialog { pub readonly mode: Mode, pub readonly line_number: Int = 0, keyboard: Keyboard }
+// `has_gone_wrong` is whether a line from a file or a pipe has been refused. A designer who types
+// sees each refusal, but a script goes on as if the line had worked.
+pub type Dialog {
+  pub readonly mode: Mode,
+  pub readonly has_gone_wrong: Bool = false,
+  line_number: Int = 0,
+  keyboard: Keyboard,
+}
 
 pub fn Dialog.new(mode: Mode, keyboard: Keyboard) -> Dialog { Dialog { mode, keyboard } }
 
@@ -67,6 +74,16 @@ fn Dialog.ask(self, line: Str) { print_line(@stream_for(:question), line) }
 
 fn Dialog.show_prompt(self, text: Str) {
   if @stream_for(:prompt) is :error { _ = Stderr.write(text) } else { Stdout.write(text) }
+}
+
+// Says why the last line wasn't carried out.
+pub fn Dialog.refuse(edit self, mistake: Mistake) {
+  if @mode.is_typed {
+    io.print_error("error: {mistake.message}")
+  } else {
+    io.print_error("line {@line_number}: {mistake.message}")
+    @has_gone_wrong = true
+  }
 }
 
 // If part of a line came before Ctrl-D, that ends it, unless it `needs_enter`. Ctrl-C drops it.

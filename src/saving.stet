@@ -104,6 +104,19 @@ fn Archive.write(self, file: File, edit dialog: Dialog) -> Bool {
   true
 }
 
+// Returns the name that a `save` without one stands for.
+fn Archive.implied_name(self, dialog: Dialog) -> Text {
+  if dialog.has_gone_wrong {
+    fail Mistake {
+      message: "an earlier line was refused, so this may be the wrong design or file; "
+        + "give a name: save NAME",
+    }
+  }
+
+  @last_file?.name
+    else fail Mistake { message: "nothing has been saved or opened yet, so give a name: save NAME" }
+}
+
 // With no name, it saves to the last file.
 pub fn Archive.save(edit self, given_name: Text?, plan: Plan, depths: Depths, edit dialog: Dialog) {
   claim never uses files except [Archive.write]
@@ -115,6 +128,9 @@ pub fn Archive.save(edit self, given_name: Text?, plan: Plan, depths: Depths, ed
       }
   }
 
+  // Once a script has gone wrong, it writes only to a file that it names.
+  claim before Archive.write(_, _, _) { given_name is not none or not old dialog.has_gone_wrong }
+
   // A design counts as saved only once it has been written.
   claim if fails or Dialog.confirm returned false {
     identical(self, old self)
@@ -123,9 +139,7 @@ pub fn Archive.save(edit self, given_name: Text?, plan: Plan, depths: Depths, ed
       and any Archive.write(_, file, _) returned true { @last_file == file }
   }
 
-  name = given_name
-    else @last_file?.name
-    else fail Mistake { message: "nothing has been saved or opened yet, so give a name: save NAME" }
+  name = given_name else @implied_name(dialog)
   file = File { name, contents: design_file.write(plan, depths).into_bytes() }
   if not @write(file, edit dialog) { return }
 

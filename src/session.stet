@@ -14,15 +14,7 @@ import ./saving { Archive, is_saved }
 import ./splits { splits_nothing }
 import ./watering { Depth, Depths, OwnDepth }
 
-// `has_gone_wrong` is whether a line from a file or a pipe has been refused. A designer who types
-// sees each refusal, but a script goes on as if the line had worked.
-pub type Session {
-  design: Design,
-  depths: Depths,
-  archive: Archive,
-  pub dialog: Dialog,
-  pub has_gone_wrong: Bool = false,
-}
+pub type Session { design: Design, depths: Depths, archive: Archive, pub dialog: Dialog }
 
 type NothingPicked {}
 
@@ -99,6 +91,11 @@ spec fn asks_before_splitting(before: Plan, after: Plan) -> Bool {
     }
 }
 
+// Whether the latest command is a `save` that names its file.
+pub spec fn was_given_a_name() -> Bool {
+  last commands.parse returned some(command) and command is :save(some(_))
+}
+
 pub type Next = go_on | stop
 
 // Reads a line and does what it says.
@@ -132,7 +129,7 @@ pub fn Session.step(edit self) -> Next {
   // A designer who types doesn't lose unsaved changes by stopping, unless they say yes.
   claim if succeeds and result is :stop and @dialog.mode.is_typed { is_saved_or_given_up(self) }
   claim never uses files except [files.read, Archive.save]
-  claim before Archive.save(_, name, _, _, _) { name is not none or not old @has_gone_wrong }
+  claim before Archive.write(_, _, _) { was_given_a_name() or not old @dialog.has_gone_wrong }
 
   line = @dialog.read_command() else return @try_to_stop()
   command = commands.parse(line) else return :go_on
@@ -254,7 +251,10 @@ fn Session.run(edit self, command: Command) {
     command == :save(name) and plan == old @design.plan and identical(depths, old @depths)
   }
 
-  claim before Archive.save(_, name, _, _, _) { name is not none or not old @has_gone_wrong }
+  claim before Archive.write(_, _, _) {
+    command is :save(some(_)) or not old @dialog.has_gone_wrong
+  }
+
   claim before Archive.open(_, name, _, _, _) { command is :open(given) and given == name }
 
   // The heads that count as picked are those that the designer gave for this command.
@@ -279,22 +279,11 @@ fn Session.run(edit self, command: Command) {
     :pin(names, zone) => @pin(names, zone)
     :unpin(names) => @unpin(names)
     :split(names, zone) => @split(names, zone)
-    :save(name) => @save(name)
+    :save(name) => @archive.save(name, @design.plan, @depths, edit @dialog)
     :open(name) => @archive.open(name, edit @design, edit @depths, edit @dialog)
     :help => @dialog.say(commands.help())
     :quit => {}
   }
-}
-
-fn Session.save(edit self, name: Text?) {
-  if name is none and @has_gone_wrong {
-    fail Mistake {
-      message: "an earlier line was refused, so this may be the wrong design or file; "
-        + "give a name: save NAME",
-    }
-  }
-
-  @archive.save(name, @design.plan, @depths, edit @dialog)
 }
 
 fn Session.set_limits(edit self, limits: Limits) {
