@@ -3,16 +3,14 @@ import unicode
 import ./limits { Amount, Flow, NonNegative, Positive, Rate, Tolerance, ValveCount }
 import ./mistakes { Mistake }
 import ./plan { Head, Zone }
-import ./watering { Depth, OwnDepth }
+import ./watering { DepthChange, OwnDepth }
 
 // With no names, a command asks the designer to pick heads from a list.
 pub type Command =
   | set_supply(Flow)
   | set_valves(ValveCount)
   | set_tolerance(Tolerance)
-  | set_depth(Depth)
-  | set_own_depth(planting: Text, own: OwnDepth)
-  | clear_own_depth(planting: Text, planting_name: Text)
+  | depth(DepthChange)
   | add_head(Head)
   | change(names: List<Text>, flow: Flow, rate: Rate)
   | remove(names: List<Text>)
@@ -123,18 +121,18 @@ fn parse_destination(words: [Str]) -> (List<Text>, Zone)? {
 }
 
 // Reads "INCHES [PLANTING]" or "default PLANTING".
-fn parse_depth(words: [Str]) -> Command? {
+fn parse_depth(words: [Str]) -> DepthChange? {
   first = try words.first()
   rest = words[1..]
   (planting, planting_name) = parse_planting(rest)
   if first.lower_ascii() == "default" {
     if rest.is_empty() { fail Mistake { message: "expected {default_depth_usage}" } }
-    return :clear_own_depth(planting, planting_name)
+    return :clear_own(planting, planting_name)
   }
 
   depth = parse_positive(first, "the depth")
-  if rest.is_empty() { return :set_depth(depth) }
-  :set_own_depth(planting, OwnDepth { depth, planting_name })
+  if rest.is_empty() { return :set_standard(depth) }
+  :set_own(planting, OwnDepth { depth, planting_name })
 }
 
 fn parse_file_name(word: Str) -> Text {
@@ -157,7 +155,7 @@ fn parse_operands(verb: Verb, words: [Str]) -> Command? {
       :set_valves(parse_count(count, "the number of valves"))
     }
     :tolerance => :set_tolerance(try parse_tolerance(words.join(" ")))
-    :depth => parse_depth(words)
+    :depth => :depth(try parse_depth(words))
     :head => {
       [name, gpm, inches_per_hour, _, ..] = words else return none
       (flow, rate) = parse_figures(gpm, inches_per_hour)

@@ -9,15 +9,15 @@ test "settings" {
   expect parse("tolerance 7.5%") == :set_tolerance(:percent(7.50))
   expect parse("tolerance 0 %") == :set_tolerance(:percent(0))
   expect parse("tolerance 0.2 in/h") == :set_tolerance(:inches_per_hour(0.20))
-  expect parse("depth .75") == :set_depth(0.75)
+  expect parse("depth .75") == :depth(:set_standard(0.75))
   expect parse("depth 1 Rose  Bed")
-    == :set_own_depth("rose bed", OwnDepth { depth: 1, planting_name: "rose bed" })
+    == :depth(:set_own("rose bed", OwnDepth { depth: 1, planting_name: "rose bed" }))
 }
 
 test "default takes the place of a depth, in any case, and is a planting anywhere else" {
-  expect parse("depth DEFAULT Große  Wiese") == :clear_own_depth("grosse wiese", "große wiese")
-  expect parse("depth default default") == :clear_own_depth("default", "default")
-  expect parse("depth 1 default") is :set_own_depth("default", _)
+  expect parse("depth DEFAULT Große  Wiese") == :depth(:clear_own("grosse wiese", "große wiese"))
+  expect parse("depth default default") == :depth(:clear_own("default", "default"))
+  expect parse("depth 1 default") is :depth(:set_own("default", _))
   expect message_for("depth default") == "expected depth default PLANTING"
   expect message_for("depth") == "expected depth INCHES [PLANTING]"
 }

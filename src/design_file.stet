@@ -72,9 +72,7 @@ fn Draft.add_command(edit self, first: Str, operands: [Str]) {
     some(:set_supply(supply)) => @limits.supply = supply
     some(:set_valves(valves)) => @limits.valves = valves
     some(:set_tolerance(tolerance)) => @limits.tolerance = tolerance
-    some(:set_depth(depth)) => @depths.standard = depth
-    some(:set_own_depth(planting, own)) => @depths.by_planting[planting] = own
-    some(:clear_own_depth(planting, name)) => @depths.clear_own(planting, name)
+    some(:depth(change)) => @depths.apply(change)
     some(:add_head(head)) => @design.add(head)
     else => fail Mistake { message: "a design can't have a {first} line" }
   }

@@ -182,25 +182,24 @@ spec fn is_done(command: Command, before: Plan, after: Plan, picked: [Size]) -> 
       and keeps_pins(before, after)
       and changes.is_split(before, after, picked, zone)
     :open(_) => any design_file.read returned opened { after == opened.0.plan }
-    :set_depth(_) | :set_own_depth(_, _) | :clear_own_depth(_, _) | :save(_) | :help | :quit =>
-      after == before
+    :depth(_) | :save(_) | :help | :quit => after == before
   }
 }
 
 // The depth that a planting has after a command.
 spec fn depth_after(command: Command, before: Depths, planting: Text) -> Depth {
   match command {
-    :set_own_depth(name, own) if name == planting => own.depth
-    :clear_own_depth(name, _) if name == planting => before.standard
-    :set_depth(depth) if not before.by_planting.has(planting) => depth
+    :depth(:set_own(name, own)) if name == planting => own.depth
+    :depth(:clear_own(name, _)) if name == planting => before.standard
+    :depth(:set_standard(depth)) if not before.by_planting.has(planting) => depth
     else => before.of(planting)
   }
 }
 
 spec fn own_depth_after(command: Command, before: Depths, planting: Text) -> OwnDepth? {
   match command {
-    :set_own_depth(name, own) if name == planting => own
-    :clear_own_depth(name, _) if name == planting => none
+    :depth(:set_own(name, own)) if name == planting => own
+    :depth(:clear_own(name, _)) if name == planting => none
     else => before.by_planting.get(planting)
   }
 }
@@ -228,7 +227,7 @@ fn Session.run(edit self, command: Command) {
     }
   }
 
-  claim if command is :clear_own_depth(planting, _) {
+  claim if command is :depth(:clear_own(planting, _)) {
     succeeds == (old @depths).by_planting.has(planting)
   }
 
@@ -267,9 +266,7 @@ fn Session.run(edit self, command: Command) {
     :set_supply(supply) => @set_limits(Limits { ..limits, supply })
     :set_valves(valves) => @set_limits(Limits { ..limits, valves })
     :set_tolerance(tolerance) => @set_limits(Limits { ..limits, tolerance })
-    :set_depth(depth) => @depths.standard = depth
-    :set_own_depth(planting, own) => @depths.by_planting[planting] = own
-    :clear_own_depth(planting, name) => @depths.clear_own(planting, name)
+    :depth(change) => @depths.apply(change)
     :add_head(head) => @design.add(head)
     :change(names, flow, rate) => @change(names, flow, rate)
     :remove(names) => @remove(names)

@@ -18,7 +18,21 @@ pub fn Depths.of(self, planting: Str) -> Depth {
   @by_planting.get(planting)?.depth else @standard
 }
 
-pub fn Depths.clear_own(edit self, planting: Str, planting_name: Str) {
+// What a `depth` line asks for, whether it's typed or in a file.
+pub type DepthChange =
+  | set_standard(Depth)
+  | set_own(planting: Text, own: OwnDepth)
+  | clear_own(planting: Text, planting_name: Text)
+
+pub fn Depths.apply(edit self, change: DepthChange) {
+  match change {
+    :set_standard(depth) => @standard = depth
+    :set_own(planting, own) => @by_planting[planting] = own
+    :clear_own(planting, name) => @clear_own(planting, name)
+  }
+}
+
+fn Depths.clear_own(edit self, planting: Str, planting_name: Str) {
   if not @by_planting.has(planting) {
     fail Mistake { message: "\"{planting_name}\" has no depth of its own" }
   }
