@@ -1,4 +1,5 @@
-// Holds the plan in force. No other module can replace it, so each split has to get past `adopt`.
+// A design is a plan and its target depths, which is all that's saved. No other module can replace
+// a design's plan, so each split has to get past `adopt`.
 import unicode
 import ./dialog { Dialog }
 import ./limits { Limits }
@@ -8,8 +9,9 @@ import ./plan { Entry, Head, Plan, has_same_heads, keeps_other_pins, mixes_nothi
 import ./planning
 import ./report
 import ./splits { splits_nothing }
+import ./watering { Depths }
 
-pub type Design { pub readonly plan: Plan }
+pub type Design { pub readonly plan: Plan, pub depths: Depths }
   // No two heads share a name, so a name picks just one.
   claim every j, later in @plan.entries {
     every i in 0..j { not is_named(@plan.entries[i].head, later.head.name) }
@@ -19,7 +21,17 @@ pub fn is_named(head: Head, name: Str) -> Bool {
   unicode.name_key(head.name) == unicode.name_key(name)
 }
 
-pub fn Design.new() -> Design { Design { plan: Plan(Limits {}) } }
+pub fn Design.new() -> Design { Design { plan: Plan(Limits {}), depths: Depths {} } }
+
+// The depths' order shows in the plan, and a Map's == would ignore it.
+pub fn Design.is_same_as(self, other: Design) -> Bool {
+  claim result == identical(self, other)
+
+  proof maps_go_by_entries()
+  @plan == other.plan
+    and @depths.standard == other.depths.standard
+    and @depths.by_planting.entry_list() == other.depths.by_planting.entry_list()
+}
 
 // Returns the index of the head with this name, in any case.
 pub fn Design.find(self, name: Str) -> Size? {

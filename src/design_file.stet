@@ -6,7 +6,6 @@ import ./limits { Limits }
 import ./mistakes { Mistake }
 import ./plan { Entry, Head, Plan, Zone, has_same_heads }
 import ./report
-import ./watering { Depths }
 
 // Why a file can't be opened, with the line at fault if there is one.
 pub data Fault { line_number: Int?, message: Text }
@@ -24,7 +23,6 @@ data Listing { line_number: Int, names: List<Text> }
 type Draft {
   design: Design,
   limits: Limits = Limits {},
-  depths: Depths = Depths {},
   zones: Map<Zone, Listing> = Map(),
   pins: List<Listing> = [],
   has_ended: Bool = false,
@@ -32,14 +30,15 @@ type Draft {
 
 fn names_of(entries: [Entry]) -> Text { entries.map(entry => entry.head.name).join(" ") }
 
-pub fn write(plan: Plan, depths: Depths) -> Text {
+pub fn write(design: Design) -> Text {
   var text = ""
+  plan = design.plan
   limits = plan.limits
   if limits.supply > 0 { text.add("supply {limits.supply}\n") }
   if limits.valves > 0 { text.add("valves {limits.valves}\n") }
   text.add("tolerance {limits.tolerance.describe()}\n")
-  text.add("depth {depths.standard}\n")
-  for _, own in depths.by_planting { text.add("depth {own.depth} {own.planting_name}\n") }
+  text.add("depth {design.depths.standard}\n")
+  for _, own in design.depths.by_planting { text.add("depth {own.depth} {own.planting_name}\n") }
 
   for entry in plan.entries {
     head = entry.head
@@ -72,7 +71,7 @@ fn Draft.add_command(edit self, first: Str, operands: [Str]) {
     some(:set_supply(supply)) => @limits.supply = supply
     some(:set_valves(valves)) => @limits.valves = valves
     some(:set_tolerance(tolerance)) => @limits.tolerance = tolerance
-    some(:depth(change)) => @depths.apply(change)
+    some(:depth(change)) => @design.depths.apply(change)
     some(:add_head(head)) => @design.add(head)
     else => fail Mistake { message: "a design can't have a {first} line" }
   }
@@ -217,10 +216,10 @@ fn as_typed(line: [u8]) -> [u8] {
   unmarked.strip_suffix("\r") else unmarked
 }
 
-pub fn read(contents: [u8]) -> (Design, Depths) {
+pub fn read(contents: [u8]) -> Design {
   claim if succeeds {
     any Draft.plan(draft) returned plan {
-      draft.has_ended and result.0.plan == plan and identical(result.1, draft.depths)
+      draft.has_ended and result.plan == plan and identical(result.depths, draft.design.depths)
     }
   }
 
@@ -237,5 +236,5 @@ pub fn read(contents: [u8]) -> (Design, Depths) {
 
   plan = draft.plan()
   draft.design.start_with(plan)
-  (take draft.design, take draft.depths)
+  take draft.design
 }

@@ -4,10 +4,7 @@ import ./limits { Flow, Rate }
 import ./model
 import ./watering { Depth }
 
-fn rewritten(contents: [u8]) -> Text {
-  (design, depths) = read(contents)
-  write(design.plan, depths)
-}
+fn rewritten(contents: [u8]) -> Text { write(read(contents)) }
 
 test "a file's lines are read as if typed, in any order" {
   edited = """
@@ -117,7 +114,8 @@ test "what's written reads back as the same design, whatever its names and numbe
   standard: Depth,
   samples: List<(Sample, Bool)>,
 ) {
-  var draft = Draft { design: Design.new(), depths: Depths { standard } }, plan = Plan(limits)
+  var draft = Draft { design: Design.new() }, plan = Plan(limits)
+  draft.design.depths.standard = standard
   for (sample, is_pinned) in samples {
     (name, planting) = (word_of(sample.name), word_of(sample.planting).replace("#", "#1"))
     if sample.depth is some(depth) { draft.add_line(0, "depth {depth} {planting}") }
@@ -129,9 +127,10 @@ test "what's written reads back as the same design, whatever its names and numbe
     if plan.put(index, sample.zone) is none { plan.set_pinned(index, is_pinned) }
   }
 
-  (design, depths) = read(write(plan, draft.depths))
-  expect design.plan == plan and depths.standard == standard
-  expect depths.by_planting.entry_list() == draft.depths.by_planting.entry_list()
+  draft.design.start_with(plan)
+  opened = read(write(draft.design))
+  expect opened.plan == plan and opened.depths.standard == standard
+  expect opened.depths.by_planting.entry_list() == draft.design.depths.by_planting.entry_list()
 }
 
 // Returns up to three names, of which h5 is no head's.

@@ -6,41 +6,21 @@ import ./design { Design }
 import ./design_file
 import ./dialog { Dialog }
 import ./mistakes { Mistake }
-import ./plan { Plan }
-import ./watering { Depths }
 
 pub data File { name: Text, contents: List<u8> }
 
 // The file that was last saved or opened, as it was then, and its design. Until there is one, the
 // design is a new session's.
-pub type Archive {
-  pub readonly last_file: File?,
-  pub readonly plan: Plan,
-  pub readonly depths: Depths,
-}
+pub type Archive { pub readonly last_file: File?, pub readonly design: Design }
 
-pub fn Archive.new() -> Archive {
-  Archive { last_file: none, plan: Design.new().plan, depths: Depths {} }
-}
+pub fn Archive.new() -> Archive { Archive { last_file: none, design: Design.new() } }
 
 // Whether a design has no unsaved changes.
-pub spec fn is_saved(archive: Archive, plan: Plan, depths: Depths) -> Bool {
-  plan == archive.plan and identical(depths, archive.depths)
-}
-
-// The depths' order shows in the plan, and a Map's == would ignore it.
-fn Archive.has(self, plan: Plan, depths: Depths) -> Bool {
-  claim result == is_saved(self, plan, depths)
-
-  proof maps_go_by_entries()
-  plan == @plan
-    and depths.standard == @depths.standard
-    and depths.by_planting.entry_list() == @depths.by_planting.entry_list()
-}
+pub spec fn is_saved(archive: Archive, design: Design) -> Bool { identical(design, archive.design) }
 
 // Returns false if the design has unsaved changes, and the designer wants to keep them.
-pub fn Archive.may_discard(self, plan: Plan, depths: Depths, edit dialog: Dialog) -> Bool {
-  claim if is_saved(self, plan, depths) {
+pub fn Archive.may_discard(self, design: Design, edit dialog: Dialog) -> Bool {
+  claim if is_saved(self, design) {
     succeeds and result and Dialog.confirm never called
   } else if succeeds {
     Dialog.confirm returned result
@@ -48,7 +28,7 @@ pub fn Archive.may_discard(self, plan: Plan, depths: Depths, edit dialog: Dialog
 
   claim Dialog.confirm.calls.size <= 1
 
-  @has(plan, depths) or dialog.allows("Discard unsaved changes?")
+  design.is_same_as(@design) or dialog.allows("Discard unsaved changes?")
 }
 
 fn path_of(name: Str) -> Path { "./{name}" }
@@ -118,13 +98,13 @@ fn Archive.implied_name(self, dialog: Dialog) -> Text {
 }
 
 // With no name, it saves to the last file.
-pub fn Archive.save(edit self, given_name: Text?, plan: Plan, depths: Depths, edit dialog: Dialog) {
+pub fn Archive.save(edit self, given_name: Text?, design: Design, edit dialog: Dialog) {
   claim never uses files except [Archive.write]
   claim before Archive.write(archive, file, _) {
     archive.last_file == (old self).last_file
       and file.name == (given_name else archive.last_file?.name)
-      and any design_file.write(written, its_depths) returned text {
-        written == plan and identical(its_depths, depths) and file.contents == text.bytes
+      and any design_file.write(written) returned text {
+        identical(written, design) and file.contents == text.bytes
       }
   }
 
@@ -135,25 +115,18 @@ pub fn Archive.save(edit self, given_name: Text?, plan: Plan, depths: Depths, ed
   claim if fails or Dialog.confirm returned false {
     identical(self, old self)
   } else {
-    is_saved(self, plan, depths)
-      and any Archive.write(_, file, _) returned true { @last_file == file }
+    is_saved(self, design) and any Archive.write(_, file, _) returned true { @last_file == file }
   }
 
   name = given_name else @implied_name(dialog)
-  file = File { name, contents: design_file.write(plan, depths).into_bytes() }
+  file = File { name, contents: design_file.write(design).into_bytes() }
   if not @write(file, edit dialog) { return }
 
   dialog.say("Saved {file.name}.")
-  self = Archive { last_file: file, plan, depths }
+  self = Archive { last_file: file, design }
 }
 
-pub fn Archive.open(
-  edit self,
-  name: Str,
-  edit design: Design,
-  edit depths: Depths,
-  edit dialog: Dialog,
-) {
+pub fn Archive.open(edit self, name: Str, edit design: Design, edit dialog: Dialog) {
   claim never uses files except [files.read]
 
   // The question is only asked of a file that has proved good.
@@ -163,13 +136,12 @@ pub fn Archive.open(
   }
 
   claim if fails or Dialog.confirm returned false {
-    identical(self, old self) and design.plan == (old design).plan and identical(depths, old depths)
+    identical(self, old self) and identical(design, old design)
   } else {
-    (is_saved(old self, (old design).plan, old depths) or Dialog.confirm returned true)
-      and is_saved(self, design.plan, depths)
+    (is_saved(old self, old design) or Dialog.confirm returned true)
+      and is_saved(self, design)
       and any design_file.read(contents) returned opened {
-        design.plan == opened.0.plan
-          and identical(depths, opened.1)
+        identical(design, opened)
           and @last_file is some(file)
           and file.name == name
           and file.contents == contents
@@ -177,13 +149,11 @@ pub fn Archive.open(
   }
 
   contents = io.read(path_of(name)) catch error { fail cannot("open", name, error) }
-  (new_design, new_depths) = design_file.read(contents) catch fault {
-    fail Mistake { message: fault.describe(name) }
-  }
+  opened = design_file.read(contents) catch fault { fail Mistake { message: fault.describe(name) } }
 
-  if not @may_discard(design.plan, depths, edit dialog) { return }
+  if not @may_discard(design, edit dialog) { return }
 
   dialog.say("Opened {name}.")
-  self = Archive { last_file: File { name, contents }, plan: new_design.plan, depths: new_depths }
-  (design, depths) = (new_design, new_depths)
+  self = Archive { last_file: File { name, contents }, design: opened }
+  design = opened
 }

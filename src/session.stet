@@ -14,23 +14,21 @@ import ./saving { Archive, is_saved }
 import ./splits { splits_nothing }
 import ./watering { Depth, Depths, OwnDepth }
 
-pub type Session { design: Design, depths: Depths, archive: Archive, pub dialog: Dialog }
+pub type Session { design: Design, archive: Archive, pub dialog: Dialog }
 
 type NothingPicked {}
 
 pub fn Session.new(dialog: Dialog) -> Session {
-  Session { design: Design.new(), depths: Depths {}, archive: Archive.new(), dialog }
+  Session { design: Design.new(), archive: Archive.new(), dialog }
 }
 
 spec fn is_unchanged(before: Session, after: Session) -> Bool {
-  after.design.plan == before.design.plan
-    and identical(after.depths, before.depths)
-    and identical(after.archive, before.archive)
+  identical(after.design, before.design) and identical(after.archive, before.archive)
 }
 
 // Whether it's safe to drop a session's design.
 spec fn is_saved_or_given_up(session: Session) -> Bool {
-  is_saved(session.archive, session.design.plan, session.depths) or Dialog.confirm returned true
+  is_saved(session.archive, session.design) or Dialog.confirm returned true
 }
 
 spec fn was_picked(index: Int) -> Bool {
@@ -145,7 +143,7 @@ pub fn Session.step(edit self) -> Next {
 // Only a designer who types is asked about unsaved changes.
 fn Session.try_to_stop(edit self) -> Next {
   if not @dialog.mode.is_typed { return :stop }
-  if @archive.may_discard(@design.plan, @depths, edit @dialog) { :stop } else { :go_on }
+  if @archive.may_discard(@design, edit @dialog) { :stop } else { :go_on }
 }
 
 spec fn names_in(command: Command) -> [Text]? {
@@ -181,7 +179,7 @@ spec fn is_done(command: Command, before: Plan, after: Plan, picked: [Size]) -> 
     :split(_, zone) => after.limits == limits
       and keeps_pins(before, after)
       and changes.is_split(before, after, picked, zone)
-    :open(_) => any design_file.read returned opened { after == opened.0.plan }
+    :open(_) => any design_file.read returned opened { after == opened.plan }
     :depth(_) | :save(_) | :help | :quit => after == before
   }
 }
@@ -215,7 +213,7 @@ fn Session.run(edit self, command: Command) {
 
   claim if succeeds and command is not :open(_) {
     every planting: Text {
-      @depths.of(planting) == depth_after(command, old @depths, planting)
+      @design.depths.of(planting) == depth_after(command, old @design.depths, planting)
     }
   }
 
@@ -223,12 +221,13 @@ fn Session.run(edit self, command: Command) {
   // one.
   claim if succeeds and command is not :open(_) {
     every planting: Text {
-      @depths.by_planting.get(planting) == own_depth_after(command, old @depths, planting)
+      @design.depths.by_planting.get(planting)
+        == own_depth_after(command, old @design.depths, planting)
     }
   }
 
   claim if command is :depth(:clear_own(planting, _)) {
-    succeeds == (old @depths).by_planting.has(planting)
+    succeeds == (old @design.depths).by_planting.has(planting)
   }
 
   claim command is :open(_) or loses_no_head(command, old @design.plan, @design.plan)
@@ -236,25 +235,25 @@ fn Session.run(edit self, command: Command) {
   claim command is :open(_) or mixes_only_by_hand(command, old @design.plan, @design.plan)
   claim command is :open(_) or asks_before_splitting(old @design.plan, @design.plan)
 
-  // `open` takes the file's depths too, and discards unsaved changes only after a yes.
+  // `open` takes the file's whole design, and discards unsaved changes only after a yes.
   claim if command is :open(_) and not is_unchanged(old self, self) {
     is_saved_or_given_up(old self)
-      and any design_file.read returned opened { identical(@depths, opened.1) }
+      and any design_file.read returned opened { identical(@design, opened) }
   }
 
   // Only `save` and `open` change which design counts as saved, and then it's the one in force.
   claim identical(@archive, old @archive)
-    or (command is :save(_) | :open(_) and is_saved(@archive, @design.plan, @depths))
+    or (command is :save(_) | :open(_) and is_saved(@archive, @design))
 
-  claim before Archive.save(_, name, plan, depths, _) {
-    command == :save(name) and plan == old @design.plan and identical(depths, old @depths)
+  claim before Archive.save(_, name, saved, _) {
+    command == :save(name) and identical(saved, old @design)
   }
 
   claim before Archive.write(_, _, _) {
     command is :save(some(_)) or not old @dialog.has_gone_wrong
   }
 
-  claim before Archive.open(_, name, _, _, _) { command is :open(given) and given == name }
+  claim before Archive.open(_, name, _, _) { command is :open(given) and given == name }
 
   // The heads that count as picked are those that the designer gave for this command.
   claim Session.pick.calls.size <= 1
@@ -266,7 +265,7 @@ fn Session.run(edit self, command: Command) {
     :set_supply(supply) => @set_limits(Limits { ..limits, supply })
     :set_valves(valves) => @set_limits(Limits { ..limits, valves })
     :set_tolerance(tolerance) => @set_limits(Limits { ..limits, tolerance })
-    :depth(change) => @depths.apply(change)
+    :depth(change) => @design.depths.apply(change)
     :add_head(head) => @design.add(head)
     :change(names, flow, rate) => @change(names, flow, rate)
     :remove(names) => @remove(names)
@@ -276,8 +275,8 @@ fn Session.run(edit self, command: Command) {
     :pin(names, zone) => @pin(names, zone)
     :unpin(names) => @unpin(names)
     :split(names, zone) => @split(names, zone)
-    :save(name) => @archive.save(name, @design.plan, @depths, edit @dialog)
-    :open(name) => @archive.open(name, edit @design, edit @depths, edit @dialog)
+    :save(name) => @archive.save(name, @design, edit @dialog)
+    :open(name) => @archive.open(name, edit @design, edit @dialog)
     :help => @dialog.say(commands.help())
     :quit => {}
   }
@@ -302,21 +301,21 @@ fn Session.show_plan(edit self) {
   // The plan that's printed is the one in force, with the depths that were set.
   claim if succeeds {
     any report.describe_plan(plan, depths) returned text {
-      plan == @design.plan and identical(depths, @depths) and Dialog.say(_, text) called
+      plan == @design.plan and identical(depths, @design.depths) and Dialog.say(_, text) called
     }
   }
 
   // A planting's own depth either applies to some head or is listed.
   claim if succeeds {
-    every planting, own in @depths.by_planting {
+    every planting, own in @design.depths.by_planting {
       watering.has_head(@design.plan, planting) or Dialog.say(_, report.describe_unused(own)) called
     }
   }
 
   @check_limits_are_set()
   @design.complete_plan()
-  @dialog.say(report.describe_plan(@design.plan, @depths))
-  for own in @depths.unused(@design.plan) { @dialog.say(report.describe_unused(own)) }
+  @dialog.say(report.describe_plan(@design.plan, @design.depths))
+  for own in @design.depths.unused(@design.plan) { @dialog.say(report.describe_unused(own)) }
 
   unplaced = @design.plan.unplaced_count()
   if unplaced > 0 and regrouping.regroup(@design.plan) is some(better) {
