@@ -59,7 +59,12 @@ fn Grouping.apply(self, before: Plan, edit plan: Plan) {
   proved require placing.are_groups_of(plan, @groups, @members)
   claim moves_only(old plan, plan, @members)
 
-  for index in @members { plan.lift(index) }
+  for index in @members {
+    invariant moves_only(old plan, plan, @members)
+
+    plan.lift(index)
+  }
+
   numbering.give_valves(before, edit plan, @groups)
 }
 
