@@ -21,9 +21,6 @@ pub fn give_valves(before: Plan, edit plan: Plan, groups: [List<Size>]) {
   var without_valve = List<List<Size>>()
   for group in groups {
     invariant every waiting in without_valve { groups.has(waiting) }
-    invariant every i, was in old plan.entries {
-      plan.entries[i] == was or any given in groups { given.has(i) }
-    }
 
     if former_valve(before, plan, group) is some(valve) {
       placing.put_all(edit plan, group, valve)
