@@ -211,6 +211,9 @@ fn Session.run(edit self, command: Command) {
     any Session.pick returned picked { is_done(command, old @design.plan, @design.plan, picked) }
   }
 
+  // The question that follows a `quit` can still get the line refused.
+  claim if command is :quit { is_unchanged(old self, self) }
+
   claim if succeeds and command is not :open(_) {
     every planting: Text {
       @design.depths.of(planting) == depth_after(command, old @design.depths, planting)
